@@ -1,0 +1,20 @@
+# Notes
+
+## Open questions
+- The spec doesn't say which way "the transformation used" points. A lookup returns the one that
+  turns the stored entry into the asker's orientation. `Group.inverse` gives the other.
+- The spec says "a finite set of transformations", but its promises can only hold if the set is a
+  group. So any other set is refused, and `Group.generated_by` completes one on request.
+- The promises also need the user's two actions to agree with the group. Checking that takes time
+  that's quadratic in the group's size, so it's a call of its own, `check_laws`, and no part of `put`.
+
+## Rules that must always hold
+1. Keys that are related by a transformation share one entry, and unrelated keys never do.
+2. Reading with the key that I just wrote gives exactly the value that I wrote.
+3. Reading with a transformed key gives the value transformed in the same way.
+4. A value that lacks a symmetry of its own key is refused, and a refusal changes nothing.
+5. An entry is filed under the smallest form of its key.
+6. A lookup's transformation really turns the stored entry into mine, and its count is the number
+   of distinct forms that my key has.
+
+## Other rules
