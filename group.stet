@@ -1,0 +1,79 @@
+// A finite set of transformations that can be combined and undone.
+
+pub type Group<T: Key + Copy + Owned> {
+  pub readonly transforms: List<T>,
+  // The transformation that changes nothing.
+  pub readonly identity: T,
+  // `compose(first, second)` does what `first` and then `second` do.
+  pub readonly compose: fn(T, T) -> T,
+  inverses: Map<T, T>,
+}
+
+pub type GroupError<T> = no_identity | not_closed(T, T) | no_inverse(T) | too_large(Int)
+
+GroupError<T: Shown> is Shown {
+  fn text(self) -> Text {
+    match self {
+      :no_identity => "no transformation leaves the others as they are"
+      :not_closed(first, second) => "{first} and then {second} isn't among the transformations"
+      :no_inverse(transform) => "no transformation undoes {transform}"
+      :too_large(max_size) => "there are more transformations than max_size, which is {max_size}"
+    }
+  }
+}
+
+// Makes a group of exactly these transformations, and refuses a set that isn't one. It composes
+// every pair of them.
+pub fn Group.of(listed: [T], take compose: fn(T, T) -> T) -> Group<T> fails GroupError<T> {
+  // A transformation that's listed twice would be counted twice among a key's forms.
+  members = Set.of(listed)
+  transforms = members.keys()
+  for first in transforms {
+    for second in transforms {
+      if not members.has(compose(first, second)) { fail :not_closed(first, second) }
+    }
+  }
+
+  identity = transforms.first_where(candidate => {
+    transforms.all(
+      other => compose(candidate, other) == other and compose(other, candidate) == other
+    )
+  }) else fail :no_identity
+
+  var inverses = Map<T, T>()
+  for transform in transforms {
+    inverses[transform] = transforms.first_where(other => {
+      compose(transform, other) == identity and compose(other, transform) == identity
+    }) else fail :no_inverse(transform)
+  }
+
+  Group { transforms, identity, compose, inverses }
+}
+
+// Makes the group of everything that the generators can be combined into. Generators such as a
+// slide along an endless line never run out of combinations, so it gives up beyond `max_size`.
+pub fn Group.generated_by(
+  generators: [T],
+  take compose: fn(T, T) -> T,
+  max_size: Size = 10_000,
+) -> Group<T> fails GroupError<T> {
+  var reached = Set.of(generators), done = 0
+  while done < reached.size {
+    decreases max_size - done
+
+    if reached.size > max_size { fail :too_large(max_size) }
+    for generator in generators { reached.add(compose(reached.key_at(done), generator)) }
+    done += 1
+  }
+
+  Group.of(reached.keys(), compose)
+}
+
+pub fn Group.has(self, transform: T) -> Bool { @inverses.has(transform) }
+
+// Returns the transformation that undoes this one.
+pub fn Group.inverse(self, transform: T) -> T {
+  require @has(transform)
+
+  @inverses[transform]
+}

@@ -1,0 +1,44 @@
+fn add_hours(first: Int, second: Int) -> Int { (first + second) % 12 }
+fn add(first: Int, second: Int) -> Int { first + second }
+fn multiply(first: Int, second: Int) -> Int { first * second }
+fn keep_first(first: Int, _second: Int) -> Int { first }
+
+// Each list says where each position goes.
+fn chain(first: List<Int>, second: List<Int>) -> List<Int> { first.map(to => second[to]) }
+
+test "a group finds its identity and its inverses, wherever they're listed" {
+  group = Group<Int>.of([3, 9, 0, 6], add_hours)
+  expect group.identity == 0
+  expect group.transforms.map(hours => group.inverse(hours)) == [9, 3, 0, 6]
+  expect group.has(9) and not group.has(1)
+}
+
+test "a transformation that's listed twice counts once" {
+  expect Group<Int>.of([6, 0, 6], add_hours).transforms == [6, 0]
+}
+
+test "a set that isn't a group is refused" {
+  expect Group<Int>.of([0, 3], add_hours) fails :not_closed(3, 3)
+  expect Group<Int>.of([], add_hours) fails :no_identity
+  expect Group<Int>.of([1, 2], keep_first) fails :no_identity
+  expect Group<Int>.of([1, 0], multiply) fails :no_inverse(0)
+}
+
+test "generators are completed to a group" {
+  expect Group<Int>.generated_by([8], add_hours).transforms == [8, 4, 0]
+  expect Group<Int>.generated_by([], add_hours) fails :no_identity
+
+  shuffles = Group<List<Int>>.generated_by([[1, 0, 2, 3], [1, 2, 3, 0]], chain)
+  expect shuffles.transforms.size == 24 and shuffles.identity == [0, 1, 2, 3]
+  expect shuffles.inverse([1, 2, 3, 0]) == [3, 0, 1, 2]
+}
+
+test "generating stops beyond max_size, and not at it" {
+  expect Group<Int>.generated_by([1], add) fails :too_large(10_000)
+  expect Group<Int>.generated_by([1], add_hours, max_size: 11) fails :too_large(11)
+  expect Group<Int>.generated_by([1], add_hours, max_size: 12).transforms.size == 12
+}
+
+test "a refusal says what's wrong" {
+  expect "{GroupError<Int>.not_closed(3, 4)}" == "3 and then 4 isn't among the transformations"
+}
