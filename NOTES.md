@@ -18,3 +18,8 @@
    of distinct forms that my key has.
 
 ## Other rules
+- A transformation that's listed twice counts once. An empty set is refused, as it has no identity.
+- If a key is symmetric, several transformations reach its smallest form. A lookup reports the
+  inverse of the first, in the group's order.
+- A write replaces the entry for every form of its key.
+- Values are compared by `==`. One that wouldn't read back equal is refused, and so is any NaN.

@@ -7,3 +7,127 @@ import ./group as groups
 
 pub type Group<T: Key + Copy + Owned> = groups.Group<T>
 pub type GroupError<T> = groups.GroupError<T>
+
+// Maps keys of type K to values of type V, up to a group of transformations of type T.
+pub type SymMap<T: Key + Copy + Owned, K: Key + Ordered + Copy + Owned, V: Equal + Copy + Owned> {
+  pub readonly group: Group<T>,
+  turn_key: fn(T, K) -> K,
+  turn_value: fn(T, K, V) -> V,
+  // Each key is in its smallest form, and its value is turned to match.
+  filed: Map<K, V>,
+}
+
+// The answer to a lookup.
+pub data Found<T, V> {
+  // The stored value, in the orientation of the key that was asked for.
+  value: V,
+  // Turns the stored key into the one that was asked for, and the stored value into `value`.
+  transform: T,
+  // How many distinct forms the key has, counting itself.
+  form_count: Int,
+}
+
+// Where a key is filed.
+pub data Canonical<T, K> {
+  // The smallest form of the key.
+  key: K,
+  // Each transformation that turns the given key into that form, in the group's order. A symmetric
+  // key has several.
+  reached_by: List<T>,
+}
+
+pub type PutError<T> =
+  // This transformation leaves the key as it is, but changes the value.
+  | lacks_symmetry(T)
+  // The value isn't equal to itself after it's turned by this transformation and back again.
+  | not_reversible(T)
+
+PutError<T: Shown> is Shown {
+  fn text(self) -> Text {
+    match self {
+      :lacks_symmetry(transform) => "{transform} leaves the key as it is, but changes the value"
+      :not_reversible(transform) => "the value isn't the same after {transform} is done and undone"
+    }
+  }
+}
+
+// Makes an empty map. `turn_value` is also given the value's key, as it was before the
+// transformation, since where a move ends up may depend on the size of its board.
+pub fn SymMap.new(
+  take group: Group<T>,
+  take turn_key: fn(T, K) -> K,
+  take turn_value: fn(T, K, V) -> V,
+) -> SymMap<T, K, V> {
+  SymMap { group, turn_key, turn_value, filed: Map() }
+}
+
+// The `turn_value` for values that have no orientation, such as scores and names.
+pub fn unchanged<T, K, V: Copy + Owned>(_transform: T, _key: K, value: V) -> V { value }
+
+// The number of entries. All the forms of a key count as one.
+pub fn SymMap.size(self) -> Size { @filed.size }
+
+// Finds the smallest form of a key, whether or not the map has it.
+pub fn SymMap.canonical(self, key: K) -> Canonical<T, K> {
+  first = @group.transforms[0]
+  var smallest = @turn_key(first, key), reached_by: List<T> = [first]
+  for transform in @group.transforms[1..] {
+    form = @turn_key(transform, key)
+    if form < smallest {
+      smallest = form
+      reached_by.clear()
+      reached_by.push(transform)
+    } else if form == smallest {
+      reached_by.push(transform)
+    }
+  }
+
+  Canonical { key: smallest, reached_by }
+}
+
+// Stores a value that's in the same orientation as `key`, in place of any that was stored for a
+// form of that key. A refusal leaves the map as it was.
+pub fn SymMap.put(edit self, key: K, value: V) fails PutError<T> {
+  home = @canonical(key)
+  there = home.reached_by[0]
+  back = @group.inverse(there)
+  stored = @turn_value(there, key, value)
+  if @turn_value(back, home.key, stored) != value { fail :not_reversible(there) }
+
+  // Two ways to the smallest form differ by a symmetry of the key, so they have to agree.
+  for other in home.reached_by[1..] {
+    if @turn_value(other, key, value) != stored {
+      fail :lacks_symmetry(@group.compose(other, back))
+    }
+  }
+
+  @filed.put(home.key, stored)
+}
+
+// Finds the entry for any form of this key, and turns its value to match.
+pub fn SymMap.get(self, key: K) -> Found<T, V>? {
+  home = @canonical(key)
+  stored = try @filed.get(home.key)
+  back = @group.inverse(home.reached_by[0])
+  Found {
+    value: @turn_value(back, home.key, stored),
+    transform: back,
+    // Each form is reached by as many transformations as the smallest one is.
+    form_count: @group.transforms.size / home.reached_by.size,
+  }
+}
+
+pub fn SymMap.has(self, key: K) -> Bool { @filed.has(@canonical(key).key) }
+
+// Removes the entry for every form of this key, and returns its value, turned to match the key.
+pub fn SymMap.remove(edit self, key: K) -> ignorable V? {
+  home = @canonical(key)
+  stored = try @filed.swap_remove(home.key)
+  @turn_value(@group.inverse(home.reached_by[0]), home.key, stored)
+}
+
+// Visits each entry once, with its key in its smallest form and its value turned to match. It stops
+// at the first call that fails.
+pub fn SymMap.each<T, K, V, E>(self, visit: fn(K, V) fails E) fails E {
+  for key, value in @filed { visit(key, value) }
+}

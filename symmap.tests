@@ -1,0 +1,86 @@
+// These tests use words that may be read backward, and values that point at one of their letters.
+
+fn combine(first: Bool, second: Bool) -> Bool { first != second }
+
+fn turn_word(is_backward: Bool, word: Text) -> Text {
+  if is_backward { word.bytes.reversed().utf8_lossy() } else { word }
+}
+
+fn turn_position(is_backward: Bool, word: Text, at: Int) -> Int {
+  if is_backward { word.size - 1 - at } else { at }
+}
+
+fn directions() -> Group<Bool> { Group<Bool>.of([false, true], combine) }
+fn positions() -> SymMap<Bool, Text, Int> { SymMap.new(directions(), turn_word, turn_position) }
+
+fn entries(map: SymMap<Bool, Text, Int>) -> List<(Text, Int)> {
+  var visited = List<(Text, Int)>()
+  map.each((word, at) => visited.push((word, at)))
+  visited
+}
+
+test "a value is turned to match the key that asks for it" {
+  var map = positions()
+  map.put("stop", 0)
+  expect map.get("stop") == Found { value: 0, transform: true, form_count: 2 }
+  expect map.get("pots") == Found { value: 3, transform: false, form_count: 2 }
+  expect map.get("spot") is none and not map.has("spot") and map.has("pots")
+}
+
+test "related keys share one entry, under the smaller key" {
+  var map = positions()
+  map.put("pots", 0)
+  map.put("stop", 1)
+  expect map.size() == 1 and entries(map) == [("pots", 2)]
+}
+
+test "a value that lacks its key's symmetry is refused, and the old one stays" {
+  var map = positions()
+  map.put("level", 2)
+  expect map.put("level", 0) fails :lacks_symmetry(true)
+  expect map.get("level") == Found { value: 2, transform: false, form_count: 1 }
+  expect map.canonical("level").reached_by == [false, true]
+}
+
+test "removing one form removes them all" {
+  var map = positions()
+  map.put("pots", 0)
+  map.put("pans", 1)
+  expect map.remove("stop") == 3
+  expect map.remove("pots") is none and entries(map) == [("pans", 1)]
+}
+
+test "a value with no orientation suits any key" {
+  var scores = SymMap<Bool, Text, Int>.new(directions(), turn_word, unchanged)
+  scores.put("noon", 7)
+  scores.put("stop", 9)
+  expect scores.get("noon")?.value == 7 and scores.get("pots")?.value == 9
+}
+
+test "a stored none isn't mistaken for a missing entry" {
+  var scores = SymMap<Bool, Text, Int?>.new(directions(), turn_word, unchanged)
+  scores.put("stop", none)
+  expect scores.get("pots") is some(Found { value: none, .. })
+  expect scores.remove("pots") is some(none)
+}
+
+fn halve(is_backward: Bool, _word: Text, n: Int) -> Int {
+  if is_backward { n / 2 } else { n }
+}
+
+test "a value that wouldn't read back is refused" {
+  var halves = SymMap.new(directions(), turn_word, halve)
+  expect halves.put("stop", 5) fails :not_reversible(true)
+  expect halves.size() == 0
+
+  var scores = SymMap<Bool, Text, F64>.new(directions(), turn_word, unchanged)
+  expect scores.put("pots", 0.0 / 0.0) fails :not_reversible(false)
+}
+
+data Stopped { word: Text }
+
+test "each stops at its closure's first failure" {
+  var map = positions()
+  for word in ["ab", "cd"] { map.put(word, 0) }
+  expect map.each((word, _) => fail Stopped { word }) fails Stopped { word: "ab" }
+}
