@@ -1,5 +1,7 @@
 // A finite set of transformations that can be combined and undone.
 
+pub module
+
 pub type Group<T: Key + Copy + Owned> {
   pub readonly transforms: List<T>,
   // The transformation that changes nothing.

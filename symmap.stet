@@ -3,10 +3,7 @@
 
 pub module
 
-import ./group as groups
-
-pub type Group<T: Key + Copy + Owned> = groups.Group<T>
-pub type GroupError<T> = groups.GroupError<T>
+import ./group { Group }
 
 // Maps keys of type K to values of type V, up to a group of transformations of type T.
 pub type SymMap<T: Key + Copy + Owned, K: Key + Ordered + Copy + Owned, V: Equal + Copy + Owned> {

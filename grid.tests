@@ -1,0 +1,61 @@
+test "each transformation does what its name says" {
+  tile = from_lines(["abc", "def"])
+  expect turn(:identity, tile) == tile
+  expect turn(:rotate_90, tile) == from_lines(["da", "eb", "fc"])
+  expect turn(:rotate_180, tile) == from_lines(["fed", "cba"])
+  expect turn(:rotate_270, tile) == from_lines(["cf", "be", "ad"])
+  expect turn(:flip_left_right, tile) == from_lines(["cba", "fed"])
+  expect turn(:flip_top_bottom, tile) == from_lines(["def", "abc"])
+  expect turn(:transpose, tile) == from_lines(["ad", "be", "cf"])
+  expect turn(:anti_transpose, tile) == from_lines(["fc", "eb", "da"])
+}
+
+fn numbered(height: Size, width: Size) -> Grid<Int> {
+  Grid { height, width, items: List.filled_by(height * width, index => index) }
+}
+
+test "composing is doing one and then the other, even on a grid with no cells" {
+  tile = numbered(each(0..4), each(0..4))
+  for first in Transform.all {
+    for second in Transform.all {
+      expect turn(compose(first, second), tile) == turn(second, turn(first, tile))
+    }
+  }
+}
+
+test "a cell follows its item" {
+  tile = numbered(each(1..5), each(1..5))
+  transform = each(Transform.all)
+  turned = turn(transform, tile)
+  for cell in tile.cells() {
+    expect turned.at(turn_cell(transform, tile, cell)) == tile.at(cell)
+  }
+}
+
+test "sets of cells and overlays turn with their grid" {
+  tile = numbered(2, 3)
+  cells = Set.of([Cell { row: 0, column: 0 }, Cell { row: -1, column: 2 }])
+  expect turn_cells(:rotate_90, tile, cells)
+    == Set.of([Cell { row: 0, column: 1 }, Cell { row: 2, column: 2 }])
+  expect turn_overlay(:rotate_90, tile, from_lines(["#..", "..."]))
+    == from_lines([".#", "..", ".."])
+}
+
+test "the ready-made sets are groups" {
+  expect rotations_and_reflections().transforms.size == 8
+  expect rotations().transforms.size == 4 and rotations().inverse(:rotate_90) == :rotate_270
+  expect flips().transforms == Transform.all.filter(transform => not transform.swaps_axes)
+  expect mirror().transforms == [:identity, :flip_left_right]
+}
+
+test "a grid is built, edited and read back" {
+  var board = Grid.filled(2, 3, 0)
+  board.at(Cell { row: 1, column: 0 }) = 7
+  expect board.rows() == [[0, 0, 0], [7, 0, 0]]
+  expect Grid.from_rows(board.rows()) == board
+  expect from_lines([]).cells().is_empty() and from_lines(["", ""]).rows().size == 2
+}
+
+test "rows of different lengths are refused" {
+  expect from_lines(["ab", "é.", "c"]) fails Ragged { row: 2 }
+}
