@@ -7,6 +7,9 @@
   group. So any other set is refused, and `Group.generated_by` completes one on request.
 - The promises also need the user's two actions to agree with the group. Checking that takes time
   that's quadratic in the group's size, so it's a call of its own, `check_laws`, and no part of `put`.
+- A ring's group is for one size of list, since the spec has one set of transformations for a map.
+  A list of another size, or a position off the ring, is the caller's mistake, and panics as a bad
+  index does. Should one map hold rings of several sizes?
 
 ## Rules that must always hold
 1. Keys that are related by a transformation share one entry, and unrelated keys never do.

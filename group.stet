@@ -79,3 +79,15 @@ pub fn Group.inverse(self, transform: T) -> T {
 
   @inverses[transform]
 }
+
+// For a ready-made group that may be large, where `Group.of` would take quadratic time.
+internal fn Group.with_inverses(
+  take transforms: List<T>,
+  take identity: T,
+  take compose: fn(T, T) -> T,
+  inverse: fn(T) -> T,
+) -> Group<T> {
+  var inverses = Map<T, T>()
+  for transform in transforms { inverses[transform] = inverse(transform) }
+  Group { transforms, identity, compose, inverses }
+}

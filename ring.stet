@@ -1,0 +1,99 @@
+// The ways to rotate and reflect a circular sequence, such as a necklace or a rhythm. The sequence
+// is a plain List, and each group is for lists of one size.
+
+pub module
+
+import ./group { Group }
+
+pub type RingSize = Size where it >= 1
+
+// Reverses a list if `is_reflected`, and then moves each item `steps` places toward the end,
+// wrapping around.
+pub data Transform { size: RingSize, steps: Size, is_reflected: Bool = false } where steps < size
+
+Transform is Shown {
+  fn text(self) -> Text {
+    if @is_reflected { "reverse_and_rotate({@steps})" } else { "rotate({@steps})" }
+  }
+}
+
+// Returns the transformation that does what `first` and then `second` do.
+pub fn compose(first: Transform, second: Transform) -> Transform {
+  require first.size == second.size
+
+  // Reversing the list also reverses the direction of the rotation that came before it.
+  carried = if second.is_reflected { first.size - first.steps } else { first.steps }
+  Transform {
+    size: first.size,
+    steps: wrapped(carried + second.steps, first.size),
+    is_reflected: first.is_reflected != second.is_reflected,
+  }
+}
+
+fn inverse(transform: Transform) -> Transform {
+  if transform.is_reflected { return transform }
+  Transform { ..transform, steps: wrapped(transform.size - transform.steps, transform.size) }
+}
+
+// The rotations of a list of this size, as for a rhythm that repeats.
+pub fn rotations(size: RingSize) -> Group<Transform> {
+  Group.with_inverses(all_steps(size, false), Transform { size, steps: 0 }, compose, inverse)
+}
+
+// The rotations and reflections of a list of this size, as for a bracelet that can be turned over.
+pub fn rotations_and_reflections(size: RingSize) -> Group<Transform> {
+  transforms = all_steps(size, false) + all_steps(size, true)
+  Group.with_inverses(transforms, Transform { size, steps: 0 }, compose, inverse)
+}
+
+fn all_steps(size: RingSize, is_reflected: Bool) -> List<Transform> {
+  List.filled_by(size, steps => Transform { size, steps, is_reflected })
+}
+
+// Rotates or reflects a list. This is a map's `turn_key`.
+pub fn turn<Item: Copy + Owned>(transform: Transform, items: List<Item>) -> List<Item> {
+  // On a list of another size the rotations aren't a group, so related keys would be filed apart.
+  require items.size == transform.size
+
+  // Rotating the other way and then reversing has the same effect, and needs only one copy.
+  cut = if transform.is_reflected { transform.steps } else { items.size - transform.steps }
+  var turned = List<Item>()
+  turned.reserve(items.size)
+  turned.extend(items[cut..])
+  turned.extend(items[..cut])
+  if transform.is_reflected { turned.reverse() }
+  turned
+}
+
+// Says where a position ends up when its list is turned. This is the `turn_value` for one position.
+pub fn turn_position<Item: Copy + Owned>(transform: Transform, _items: List<Item>, at: Int) -> Int {
+  require 0 <= at < transform.size
+
+  start = if transform.is_reflected { transform.size - 1 - at } else { at }
+  wrapped(start + transform.steps, transform.size)
+}
+
+// The `turn_value` for a set of positions.
+pub fn turn_positions<Item: Copy + Owned>(
+  transform: Transform,
+  items: List<Item>,
+  positions: Set<Int>,
+) -> Set<Int> {
+  var turned = Set<Int>()
+  for at in positions { turned.add(turn_position(transform, items, at)) }
+  turned
+}
+
+// The `turn_value` for a second list that turns with the key, such as a label for each bead.
+pub fn turn_overlay<Item: Copy + Owned, Mark: Copy + Owned>(
+  transform: Transform,
+  _items: List<Item>,
+  overlay: List<Mark>,
+) -> List<Mark> {
+  turn(transform, overlay)
+}
+
+// Brings a position that's less than one lap past the end back onto the ring.
+fn wrapped(at: Int, size: RingSize) -> Int {
+  if at < size { at } else { at - size }
+}

@@ -1,0 +1,54 @@
+import sim
+import tasks
+
+fn numbered(size: Size) -> List<Int> { List.filled_by(size, at => at) }
+
+test "a transformation reverses first, and then rotates toward the end" {
+  expect turn(Transform { size: 4, steps: 1 }, numbered(4)) == [3, 0, 1, 2]
+  expect turn(Transform { size: 4, steps: 0, is_reflected: true }, numbered(4)) == [3, 2, 1, 0]
+  expect turn(Transform { size: 4, steps: 1, is_reflected: true }, numbered(4)) == [0, 3, 2, 1]
+}
+
+test "composing is doing one and then the other" {
+  beads = numbered(each(1..7))
+  transforms = rotations_and_reflections(beads.size).transforms
+  for first in transforms {
+    for second in transforms {
+      expect turn(compose(first, second), beads) == turn(second, turn(first, beads))
+    }
+  }
+}
+
+test "a position follows its item" {
+  beads = numbered(each(1..7))
+  for transform in rotations_and_reflections(beads.size).transforms {
+    turned = turn(transform, beads)
+    for at, bead in beads { expect turned[turn_position(transform, beads, at)] == bead }
+  }
+}
+
+test "sets of positions and overlays turn with their list" {
+  step = Transform { size: 3, steps: 1 }
+  expect turn_positions(step, numbered(3), Set.of([0, 2])) == Set.of([0, 1])
+  expect turn_overlay(step, numbered(3), "abc".char_list()) == "cab".char_list()
+}
+
+test "the ready-made groups pass the checks that they skip" {
+  size = each(1..9)
+  expect rotations(size).transforms.size == size
+  expect rotations_and_reflections(size).transforms.size == 2 * size
+  for ready in [rotations(size), rotations_and_reflections(size)] {
+    checked = Group.of(ready.transforms, compose)
+    expect checked.transforms == ready.transforms and checked.identity == ready.identity
+    expect ready.transforms.all(transform => checked.inverse(transform) == ready.inverse(transform))
+  }
+}
+
+test "a list of the wrong size and a position that's off the ring both panic" {
+  step = Transform { size: 3, steps: 1 }
+  sim.allow_panics(2)
+  beads = numbered(each(0, 2, 4))
+  at = each(-1, 3)
+  expect tasks.isolated(() => turn(step, beads)) fails tasks.StopReport(_)
+  expect tasks.isolated(() => turn_position(step, numbered(3), at)) fails tasks.StopReport(_)
+}
