@@ -27,3 +27,4 @@
 - A write replaces the entry for every form of its key.
 - Values are compared by `==`. One that wouldn't read back equal is refused, and so is any NaN.
 - A grid may have no rows or no columns. A cell that's a value may lie outside its grid.
+- Two different values that compose as the same transformation are refused.

@@ -11,7 +11,12 @@ pub type Group<T: Key + Copy + Owned> {
   inverses: Map<T, T>,
 }
 
-pub type GroupError<T> = no_identity | not_closed(T, T) | no_inverse(T) | too_large(Int)
+pub type GroupError<T> =
+  | no_identity
+  | not_closed(T, T)
+  | no_inverse(T)
+  | redundant(T, T)
+  | too_large(Int)
 
 GroupError<T: Shown> is Shown {
   fn text(self) -> Text {
@@ -19,6 +24,7 @@ GroupError<T: Shown> is Shown {
       :no_identity => "no transformation leaves the others as they are"
       :not_closed(first, second) => "{first} and then {second} isn't among the transformations"
       :no_inverse(transform) => "no transformation undoes {transform}"
+      :redundant(one, other) => "{one} and {other} are two names for one transformation"
       :too_large(max_size) => "there are more transformations than max_size, which is {max_size}"
     }
   }
@@ -49,7 +55,22 @@ pub fn Group.of(listed: [T], take compose: fn(T, T) -> T) -> Group<T> fails Grou
     }) else fail :no_inverse(transform)
   }
 
+  check_no_two_alike(transforms, compose)
   Group { transforms, identity, compose, inverses }
+}
+
+// Two names for one transformation, such as half a turn each way, would make a key's count of forms
+// wrong. They show by giving the same result when a third transformation follows them.
+fn check_no_two_alike<T: Key + Copy + Owned>(transforms: [T], compose: fn(T, T) -> T)
+    fails GroupError<T> {
+  for second in transforms {
+    var first_by_result = Map<T, T>()
+    for first in transforms {
+      if first_by_result.put(compose(first, second), first) is some(earlier) {
+        fail :redundant(earlier, first)
+      }
+    }
+  }
 }
 
 // Makes the group of everything that the generators can be combined into. Generators such as a

@@ -24,6 +24,11 @@ test "a set that isn't a group is refused" {
   expect Group<Int>.of([1, 0], multiply) fails :no_inverse(0)
 }
 
+// This is closed, and has an identity and inverses, but 6 and -6 are the same half turn.
+test "two names for one transformation are refused" {
+  expect Group<Int>.of([0, 6, -6], add_hours) fails :redundant(6, -6)
+}
+
 test "generators are completed to a group" {
   expect Group<Int>.generated_by([8], add_hours).transforms == [8, 4, 0]
   expect Group<Int>.generated_by([], add_hours) fails :no_identity
