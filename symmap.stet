@@ -48,8 +48,29 @@ PutError<T: Shown> is Shown {
   }
 }
 
+// How `turn_key` or `turn_value` disagrees with the group.
+pub type BrokenLaw<T> =
+  | identity_changes_key
+  | identity_changes_value
+  // Doing these two in order isn't the same as doing what the group composes them into.
+  | key_composes_wrongly(T, T)
+  | value_composes_wrongly(T, T)
+
+BrokenLaw<T: Shown> is Shown {
+  fn text(self) -> Text {
+    match self {
+      :identity_changes_key => "the identity changes the key"
+      :identity_changes_value => "the identity changes the value"
+      :key_composes_wrongly(first, second) => "turn_key disagrees with compose({first}, {second})"
+      :value_composes_wrongly(first, second) =>
+        "turn_value disagrees with compose({first}, {second})"
+    }
+  }
+}
+
 // Makes an empty map. `turn_value` is also given the value's key, as it was before the
-// transformation, since where a move ends up may depend on the size of its board.
+// transformation, since where a move ends up may depend on the size of its board. Both
+// functions have to obey the laws that `check_laws` tries.
 pub fn SymMap.new(
   take group: Group<T>,
   take turn_key: fn(T, K) -> K,
@@ -127,4 +148,26 @@ pub fn SymMap.remove(edit self, key: K) -> ignorable V? {
 // at the first call that fails.
 pub fn SymMap.each<T, K, V, E>(self, visit: fn(K, V) fails E) fails E {
   for key, value in @filed { visit(key, value) }
+}
+
+// Checks on one key and value that the identity changes neither, and that doing two transformations
+// is the same as doing their composition. It tries every pair, so it's meant for the tests of your
+// own `turn_key` and `turn_value`. A key with no symmetry shows the most.
+pub fn SymMap.check_laws(self, key: K, value: V) fails BrokenLaw<T> {
+  if @turn_key(@group.identity, key) != key { fail :identity_changes_key }
+  if @turn_value(@group.identity, key, value) != value { fail :identity_changes_value }
+  for first in @group.transforms {
+    turned_key = @turn_key(first, key)
+    turned_value = @turn_value(first, key, value)
+    for second in @group.transforms {
+      both = @group.compose(first, second)
+      if @turn_key(second, turned_key) != @turn_key(both, key) {
+        fail :key_composes_wrongly(first, second)
+      }
+
+      if @turn_value(second, turned_key, turned_value) != @turn_value(both, key, value) {
+        fail :value_composes_wrongly(first, second)
+      }
+    }
+  }
 }

@@ -84,3 +84,25 @@ test "each stops at its closure's first failure" {
   for word in ["ab", "cd"] { map.put(word, 0) }
   expect map.each((word, _) => fail Stopped { word }) fails Stopped { word: "ab" }
 }
+
+fn turn_and_lower(is_backward: Bool, word: Text) -> Text {
+  turn_word(is_backward, word).lower_ascii()
+}
+
+fn add_letter(is_backward: Bool, word: Text) -> Text {
+  if is_backward { word + "s" } else { word }
+}
+
+fn forget(_is_backward: Bool, _word: Text, _at: Int) -> Int { 0 }
+
+test "check_laws finds each way to disagree with the group" {
+  positions().check_laws("stop", 1)
+  expect SymMap.new(directions(), turn_and_lower, turn_position)
+    .check_laws("Stop", 1) fails :identity_changes_key
+  expect SymMap.new(directions(), turn_word, forget)
+    .check_laws("stop", 1) fails :identity_changes_value
+  expect SymMap.new(directions(), add_letter, turn_position)
+    .check_laws("stop", 1) fails :key_composes_wrongly(true, true)
+  expect SymMap.new(directions(), turn_word, halve)
+    .check_laws("stop", 1) fails :value_composes_wrongly(true, true)
+}
