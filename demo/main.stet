@@ -1,8 +1,10 @@
 // A program that uses the package. It solves tic-tac-toe with one entry for each position, however
-// the board is turned, and then recognizes a rhythm from any of its beats.
+// the board is turned, recognizes a rhythm from any of its beats, and then finds a chord's root
+// with a group of its own.
 
 import symmap { SymMap }
 import symmap/grid { Cell, Grid }
+import symmap/group { Group }
 import symmap/ring
 
 // The score is for the player to move: 1 for a win, 0 for a draw and -1 for a loss. It keeps all
@@ -84,7 +86,28 @@ fn show_rhythms() {
   }
 }
 
+// Notes and intervals are both counted in semitones, from C.
+fn add_semitones(first: Int, second: Int) -> Int { (first + second) % 12 }
+
+fn transpose_chord(interval: Int, chord: List<Int>) -> List<Int> {
+  chord.map(note => add_semitones(note, interval)).sorted()
+}
+
+fn transpose_root(interval: Int, _chord: List<Int>, root: Int) -> Int {
+  add_semitones(root, interval)
+}
+
+fn show_chords() {
+  intervals = Group<Int>.generated_by([1], add_semitones)
+  var roots = SymMap.new(intervals, transpose_chord, transpose_root)
+  roots.put([0, 4, 7], 0) catch _ { panic("a major chord has no symmetry") }
+  if roots.get([2, 7, 11]) is some(found) {
+    Console.print("\nThe chord [2, 7, 11] has its root at {found.value}.")
+  }
+}
+
 fn main() {
   show_tic_tac_toe()
   show_rhythms()
+  show_chords()
 }

@@ -20,6 +20,8 @@ test "the demo prints advice that turns with the board" {
     x.xxx.xx has no single downbeat: rotate(4) leaves the key as it is, but changes the value.
     x.x..x.. has its downbeat at position 2.
 
+    The chord [2, 7, 11] has its root at 7.
+
     """
 }
 
