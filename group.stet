@@ -10,6 +10,22 @@ pub type Group<T: Key + Copy + Owned> {
   pub readonly compose: fn(T, T) -> T,
   inverses: Map<T, T>,
 }
+  claim @transforms.has(@identity) and @transforms.all_distinct(transform => transform)
+  claim every first in @transforms {
+    every second in @transforms { @transforms.has(@compose(first, second)) }
+  }
+  claim every second in @transforms {
+    every one in @transforms {
+      every other in @transforms {
+        one == other or @compose(one, second) != @compose(other, second)
+      }
+    }
+  }
+  claim every transform in @transforms {
+    @inverses.get(transform) is some(back)
+      and @transforms.has(back)
+      and @compose(transform, back) == @identity
+  }
 
 pub type GroupError<T> =
   | no_identity
@@ -36,10 +52,15 @@ pub fn Group.of(listed: [T], take compose: fn(T, T) -> T) -> Group<T> fails Grou
   // A transformation that's listed twice would be counted twice among a key's forms.
   members = Set.of(listed)
   transforms = members.keys()
+  prove every transform: T { members.has(transform) == transforms.has(transform) }
   for first in transforms {
     for second in transforms {
       if not members.has(compose(first, second)) { fail :not_closed(first, second) }
     }
+  }
+
+  prove every first in transforms {
+    every second in transforms { members.has(compose(first, second)) }
   }
 
   identity = transforms.first_where(candidate => {
@@ -61,11 +82,25 @@ pub fn Group.of(listed: [T], take compose: fn(T, T) -> T) -> Group<T> fails Grou
 
 // Two names for one transformation, such as half a turn each way, would make a key's count of forms
 // wrong. They show by giving the same result when a third transformation follows them.
-fn check_no_two_alike<T: Key + Copy + Owned>(transforms: [T], compose: fn(T, T) -> T)
+fn check_no_two_alike<T: Key + Copy + Owned>(transforms: [T], take compose: fn(T, T) -> T)
     fails GroupError<T> {
+  claim if succeeds {
+    every second in transforms {
+      every one in transforms {
+        every other in transforms {
+          one == other or compose(one, second) != compose(other, second)
+        }
+      }
+    }
+  }
+
   for second in transforms {
     var first_by_result = Map<T, T>()
-    for first in transforms {
+    for at, first in transforms {
+      invariant every earlier in transforms[..at] {
+        first_by_result.get(compose(earlier, second)) == earlier
+      }
+
       if first_by_result.put(compose(first, second), first) is some(earlier) {
         fail :redundant(earlier, first)
       }
@@ -108,6 +143,23 @@ internal fn Group.with_inverses(
   take compose: fn(T, T) -> T,
   inverse: fn(T) -> T,
 ) -> Group<T> {
+  proved require transforms.has(identity) and transforms.all_distinct(transform => transform)
+  proved require every first in transforms {
+    every second in transforms { transforms.has(compose(first, second)) }
+  }
+
+  proved require every second in transforms {
+    every one in transforms {
+      every other in transforms {
+        one == other or compose(one, second) != compose(other, second)
+      }
+    }
+  }
+
+  proved require every transform in transforms {
+    transforms.has(inverse(transform)) and compose(transform, inverse(transform)) == identity
+  }
+
   var inverses = Map<T, T>()
   for transform in transforms { inverses[transform] = inverse(transform) }
   Group { transforms, identity, compose, inverses }

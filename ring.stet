@@ -47,6 +47,17 @@ pub fn rotations_and_reflections(size: RingSize) -> Group<Transform> {
 }
 
 fn all_steps(size: RingSize, is_reflected: Bool) -> List<Transform> {
+  claim result.size == size
+  claim every steps, transform in result {
+    transform.size == size and transform.steps == steps and transform.is_reflected == is_reflected
+  }
+
+  claim every transform: Transform {
+    if transform.size == size and transform.is_reflected == is_reflected {
+      result[transform.steps] == transform and result.has(transform)
+    }
+  }
+
   List.filled_by(size, steps => Transform { size, steps, is_reflected })
 }
 
