@@ -87,9 +87,32 @@ pub fn SymMap.size(self) -> Size { @filed.size }
 
 // Finds the smallest form of a key, whether or not the map has it.
 pub fn SymMap.canonical(self, key: K) -> Canonical<T, K> {
+  claim every transform in @group.transforms { result.key <= @turn_key(transform, key) }
+  claim result.reached_by.size > 0 and result.reached_by.all_distinct(transform => transform)
+  claim every transform in result.reached_by {
+    @group.transforms.has(transform) and @turn_key(transform, key) == result.key
+  }
+
+  claim every transform in @group.transforms {
+    if @turn_key(transform, key) == result.key { result.reached_by.has(transform) }
+  }
+
   first = @group.transforms[0]
   var smallest = @turn_key(first, key), reached_by: List<T> = [first]
-  for transform in @group.transforms[1..] {
+  for at in 1..@group.transforms.size {
+    spec tried = @group.transforms[..at]
+
+    invariant every earlier in tried { smallest <= @turn_key(earlier, key) }
+    invariant reached_by.size > 0 and reached_by.all_distinct(earlier => earlier)
+    invariant every earlier in reached_by {
+      tried.has(earlier) and @turn_key(earlier, key) == smallest
+    }
+
+    invariant every earlier in tried {
+      if @turn_key(earlier, key) == smallest { reached_by.has(earlier) }
+    }
+
+    transform = @group.transforms[at]
     form = @turn_key(transform, key)
     if form < smallest {
       smallest = form
@@ -106,6 +129,9 @@ pub fn SymMap.canonical(self, key: K) -> Canonical<T, K> {
 // Stores a value that's in the same orientation as `key`, in place of any that was stored for a
 // form of that key. A refusal leaves the map as it was.
 pub fn SymMap.put(edit self, key: K, value: V) fails PutError<T> {
+  claim if succeeds { @get(key) is some(found) and found.value == value }
+  claim if fails { identical(self, old self) }
+
   home = @canonical(key)
   there = home.reached_by[0]
   back = @group.inverse(there)
