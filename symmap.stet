@@ -8,8 +8,8 @@ import ./group { Group }
 // Maps keys of type K to values of type V, up to a group of transformations of type T.
 pub type SymMap<T: Key + Copy + Owned, K: Key + Ordered + Copy + Owned, V: Equal + Copy + Owned> {
   pub readonly group: Group<T>,
-  turn_key: fn(T, K) -> K,
-  turn_value: fn(T, K, V) -> V,
+  pub readonly turn_key: fn(T, K) -> K,
+  pub readonly turn_value: fn(T, K, V) -> V,
   // Each key is in its smallest form, and its value is turned to match.
   filed: Map<K, V>,
 }
@@ -132,6 +132,19 @@ pub fn SymMap.put(edit self, key: K, value: V) fails PutError<T> {
   claim if succeeds { @get(key) is some(found) and found.value == value }
   claim if fails { identical(self, old self) }
 
+  // Only the entry under the key's smallest form changes.
+  claim identical(self, SymMap { ..old self, filed: @filed })
+  claim every other: K {
+    other == (old self).canonical(key).key or identical(@filed.get(other), (old @filed).get(other))
+  }
+
+  // Every way of turning the key into its smallest form turns the value into the stored one.
+  claim if succeeds {
+    every transform in @canonical(key).reached_by {
+      @filed.get(@canonical(key).key) == @turn_value(transform, key, value)
+    }
+  }
+
   home = @canonical(key)
   there = home.reached_by[0]
   back = @group.inverse(there)
@@ -150,6 +163,18 @@ pub fn SymMap.put(edit self, key: K, value: V) fails PutError<T> {
 
 // Finds the entry for any form of this key, and turns its value to match.
 pub fn SymMap.get(self, key: K) -> Found<T, V>? {
+  claim (result is not none) == @filed.has(@canonical(key).key)
+  claim if result is some(found) {
+    identical(
+      found.value,
+      @turn_value(found.transform, @canonical(key).key, @filed[@canonical(key).key]),
+    )
+  }
+
+  claim if result is some(found) and @key_obeys_laws(key) {
+    @turn_key(found.transform, @canonical(key).key) == key
+  }
+
   home = @canonical(key)
   stored = try @filed.get(home.key)
   back = @group.inverse(home.reached_by[0])
@@ -165,6 +190,11 @@ pub fn SymMap.has(self, key: K) -> Bool { @filed.has(@canonical(key).key) }
 
 // Removes the entry for every form of this key, and returns its value, turned to match the key.
 pub fn SymMap.remove(edit self, key: K) -> ignorable V? {
+  claim identical(result, (old self).get(key)?.value) and not @has(key)
+  claim every other: K {
+    other == (old self).canonical(key).key or identical(@filed.get(other), (old @filed).get(other))
+  }
+
   home = @canonical(key)
   stored = try @filed.swap_remove(home.key)
   @turn_value(@group.inverse(home.reached_by[0]), home.key, stored)
@@ -180,6 +210,8 @@ pub fn SymMap.each<T, K, V, E>(self, visit: fn(K, V) fails E) fails E {
 // is the same as doing their composition. It tries every pair, so it's meant for the tests of your
 // own `turn_key` and `turn_value`. A key with no symmetry shows the most.
 pub fn SymMap.check_laws(self, key: K, value: V) fails BrokenLaw<T> {
+  claim succeeds == (@key_obeys_laws(key) and @value_obeys_laws(key, value))
+
   if @turn_key(@group.identity, key) != key { fail :identity_changes_key }
   if @turn_value(@group.identity, key, value) != value { fail :identity_changes_value }
   for first in @group.transforms {
@@ -194,6 +226,25 @@ pub fn SymMap.check_laws(self, key: K, value: V) fails BrokenLaw<T> {
       if @turn_value(second, turned_key, turned_value) != @turn_value(both, key, value) {
         fail :value_composes_wrongly(first, second)
       }
+    }
+  }
+}
+
+// The laws, as the claims here and in proved.stet use them.
+
+pub spec fn SymMap.key_obeys_laws(self, key: K) -> Bool {
+  @turn_key(@group.identity, key) == key and every first in @group.transforms {
+    every second in @group.transforms {
+      @turn_key(second, @turn_key(first, key)) == @turn_key(@group.compose(first, second), key)
+    }
+  }
+}
+
+pub spec fn SymMap.value_obeys_laws(self, key: K, value: V) -> Bool {
+  @turn_value(@group.identity, key, value) == value and every first in @group.transforms {
+    every second in @group.transforms {
+      @turn_value(second, @turn_key(first, key), @turn_value(first, key, value))
+        == @turn_value(@group.compose(first, second), key, value)
     }
   }
 }
