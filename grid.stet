@@ -3,6 +3,8 @@
 
 pub module
 
+part proofs/grid
+
 import ./group { Group }
 
 // Rotations are clockwise. Each transformation is made of up to three steps, in this order.
@@ -121,6 +123,12 @@ pub fn Grid.rows(self) -> List<List<Item>> {
 
 // Rotates or reflects a grid. This is a map's `turn_key`.
 pub fn turn<Item: Copy + Owned>(transform: Transform, grid: Grid<Item>) -> Grid<Item> {
+  claim (result.height, result.width)
+    == if transform.swaps_axes { (grid.width, grid.height) } else { (grid.height, grid.width) }
+  claim every at, item in result.items {
+    identical(some(item), grid.items.get(source(transform, grid.height, grid.width, at)))
+  }
+
   (height, width) = if transform.swaps_axes {
     (grid.width, grid.height)
   } else {
@@ -131,8 +139,19 @@ pub fn turn<Item: Copy + Owned>(transform: Transform, grid: Grid<Item>) -> Grid<
   var items = List<Item>()
   items.reserve(grid.items.size)
   for row in 0..height {
+    invariant items.size == row * width
+    invariant every at, item in items {
+      identical(some(item), grid.items.get(source(transform, grid.height, grid.width, at)))
+    }
+
     start = flipped(transform.flips_top_bottom, row, height) * row_stride
     for column in 0..width {
+      invariant items.size == row * width + column
+      invariant every at, item in items {
+        identical(some(item), grid.items.get(source(transform, grid.height, grid.width, at)))
+      }
+
+      proof index_splits(row, column, height, width)
       items.push(
         grid.items[start + flipped(transform.flips_left_right, column, width) * column_stride]
       )
@@ -180,4 +199,17 @@ pub fn turn_overlay<Item: Copy + Owned, Mark: Copy + Owned>(
 
 fn flipped(is_flipped: Bool, at: Int, size: Int) -> Int {
   if is_flipped { size - 1 - at } else { at }
+}
+
+// The index in a grid of this size of the item that's at this index once the grid is turned.
+spec fn source(transform: Transform, height: Int, width: Int, at: Int) -> Int {
+  (rows, columns) = if transform.swaps_axes { (width, height) } else { (height, width) }
+  if columns <= 0 { return 0 }
+  row = mirrored(transform.flips_top_bottom, at / columns, rows)
+  column = mirrored(transform.flips_left_right, at % columns, columns)
+  if transform.swaps_axes { column * width + row } else { row * width + column }
+}
+
+spec fn mirrored(is_mirrored: Bool, at: Int, size: Int) -> Int {
+  if is_mirrored { size - 1 - at } else { at }
 }

@@ -3,6 +3,8 @@
 
 pub module
 
+part proofs/ring
+
 import ./group { Group }
 
 pub type RingSize = Size where it >= 1
@@ -65,6 +67,8 @@ fn all_steps(size: RingSize, is_reflected: Bool) -> List<Transform> {
 pub fn turn<Item: Copy + Owned>(transform: Transform, items: List<Item>) -> List<Item> {
   // On a list of another size the rotations aren't a group, so related keys would be filed apart.
   require items.size == transform.size
+  claim result.size == items.size
+  claim every at, item in items { identical(result[turn_position(transform, items, at)], item) }
 
   // Rotating the other way and then reversing has the same effect, and needs only one copy.
   cut = if transform.is_reflected { transform.steps } else { items.size - transform.steps }

@@ -1,0 +1,51 @@
+// Turning a grid or a cell obeys the laws that a map relies on.
+
+part of grid
+
+pub proof fn cells_obey_laws(first: Transform, second: Transform, grid: Grid<Int>, cell: Cell) {
+  claim turn_cell(:identity, grid, cell) == cell
+  claim turn_cell(second, turn(first, grid), turn_cell(first, grid, cell))
+    == turn_cell(compose(first, second), grid, cell)
+}
+
+pub proof fn grids_obey_laws(first: Transform, second: Transform, grid: Grid<Int>) {
+  claim turn(:identity, grid) == grid
+  claim turn(second, turn(first, grid)) == turn(compose(first, second), grid)
+
+  once = turn(first, grid)
+  twice = turn(second, once)
+  direct = turn(compose(first, second), grid)
+  prove every at in 0..twice.items.size { twice.items[at] == direct.items[at] } by {
+    sources_compose(first, second, grid.height, grid.width, at)
+  }
+}
+
+proof fn sources_compose(first: Transform, second: Transform, height: Size, width: Size, at: Int) {
+  require 0 <= at < height * width
+
+  spec between = if first.swaps_axes {
+    source(second, width, height, at)
+  } else {
+    source(second, height, width, at)
+  }
+
+  claim 0 <= between < height * width
+  claim source(first, height, width, between) == source(compose(first, second), height, width, at)
+
+  (rows, columns) = if first.swaps_axes { (width, height) } else { (height, width) }
+  (last_rows, last_columns) = if second.swaps_axes { (columns, rows) } else { (rows, columns) }
+  prove last_columns > 0 and 0 <= at / last_columns < last_rows
+  row = mirrored(second.flips_top_bottom, at / last_columns, last_rows)
+  column = mirrored(second.flips_left_right, at % last_columns, last_columns)
+  if second.swaps_axes {
+    index_splits(column, row, rows, columns)
+  } else {
+    index_splits(row, column, rows, columns)
+  }
+}
+
+proof fn index_splits(row: Int, column: Int, height: Int, width: Int) {
+  require 0 <= row < height, 0 <= column < width
+  claim 0 <= row * width + column < height * width
+  claim (row * width + column) / width == row and (row * width + column) % width == column
+}
