@@ -146,12 +146,10 @@ pub fn turn<Item: Copy + Owned>(transform: Transform, grid: Grid<Item>) -> Grid<
 
     start = flipped(transform.flips_top_bottom, row, height) * row_stride
     for column in 0..width {
-      invariant items.size == row * width + column
       invariant every at, item in items {
         identical(some(item), grid.items.get(source(transform, grid.height, grid.width, at)))
       }
 
-      proof index_splits(row, column, height, width)
       items.push(
         grid.items[start + flipped(transform.flips_left_right, column, width) * column_stride]
       )

@@ -70,7 +70,14 @@ pub fn Group.of(listed: [T], take compose: fn(T, T) -> T) -> Group<T> fails Grou
   }) else fail :no_identity
 
   var inverses = Map<T, T>()
-  for transform in transforms {
+  for at, transform in transforms {
+    // The proof needs a much longer search without this.
+    invariant every earlier in transforms[..at] {
+      inverses.get(earlier) is some(back)
+        and transforms.has(back)
+        and compose(earlier, back) == identity
+    }
+
     inverses[transform] = transforms.first_where(other => {
       compose(transform, other) == identity and compose(other, transform) == identity
     }) else fail :no_inverse(transform)

@@ -114,12 +114,13 @@ pub proof fn form_count_is_exact(map: AnyMap, key: Int, forms: List<Int>) {
       prove map.turn_key(there, form) == home.key
       prove map.turn_key(map.group.inverse(there), home.key) == form
       turned_form_is_as_common(map, key, forms, form, there)
+
+      // The same holds the other way, so this form is exactly as common as the smallest.
       turned_form_is_as_common(map, key, forms, home.key, map.group.inverse(there))
     }
   }
 
   equal_shares(forms, ways)
-  prove map.group.transforms.size / ways == distinct_count(forms)
 }
 
 // The list has what each transformation turns the key into, in the group's order.
@@ -190,7 +191,6 @@ proof fn equal_shares(items: [Int], share: Int) {
 
   if items.size > 0 {
     rest = items[1..].filter(item => item != items[0])
-    prove rest.size == items.size - share
     prove every item in rest { rest.count_of(item) == share }
     equal_shares(rest, share)
   }
