@@ -3,8 +3,9 @@
 ## Open questions
 - The spec doesn't say which way "the transformation used" points. A lookup returns the one that
   turns the stored entry into the asker's orientation. `Group.inverse` gives the other.
-- The spec says "a finite set of transformations", but its promises can only hold if the set is a
-  group. So any other set is refused, and `Group.generated_by` completes one on request.
+- The spec says "a finite set of transformations", but its promises can only hold if the set is
+  closed, with an identity and inverses. So any other set is refused, and `Group.generated_by`
+  completes one on request.
 - The promises also need the user's two actions to agree with the group. Checking that takes time
   that's quadratic in the group's size, so it's a call of its own, `check_laws`, and no part of `put`.
 - A ring's group is for one size of list, since the spec has one set of transformations for a map.
@@ -26,5 +27,7 @@
   inverse of the first, in the group's order.
 - A write replaces the entry for every form of its key.
 - Values are compared by `==`. One that wouldn't read back equal is refused, and so is any NaN.
-- A grid may have no rows or no columns. A cell that's a value may lie outside its grid.
+- A grid may have no rows or no columns. A cell that's a value may lie outside its grid, and
+  turning it panics only if its new row or column doesn't fit an Int.
+- A ring has at least one item.
 - Two different values that compose as the same transformation are refused.

@@ -46,8 +46,8 @@ GroupError<T: Shown> is Shown {
   }
 }
 
-// Makes a group of exactly these transformations, and refuses a set that isn't one. It composes
-// every pair of them.
+// Makes a group of exactly these transformations, after checking every pair of them. It doesn't
+// try every triple for associativity, since no promise of a map depends on that.
 pub fn Group.of(listed: [T], take compose: fn(T, T) -> T) -> Group<T> fails GroupError<T> {
   // A transformation that's listed twice would be counted twice among a key's forms.
   members = Set.of(listed)
