@@ -1,3 +1,6 @@
+import sim
+import tasks
+
 test "each transformation does what its name says" {
   tile = from_lines(["abc", "def"])
   expect turn(:identity, tile) == tile
@@ -58,4 +61,30 @@ test "a grid is built, edited and read back" {
 
 test "rows of different lengths are refused" {
   expect from_lines(["ab", "é.", "c"]) fails Ragged { row: 2 }
+}
+
+fn written(take board: Grid<Int>, cell: Cell) -> Grid<Int> {
+  board.at(cell) = -1
+  board
+}
+
+// Beside the middle row, a cell's index would still be within the items.
+test "a cell that's just off any edge can't be read or written" {
+  (row, column) = each((1, -1), (1, 4), (-1, 1), (3, 1))
+  cell = Cell { row, column }
+  sim.allow_panics(2)
+  expect tasks.isolated(() => numbered(3, 4).at(cell)) fails tasks.StopReport(_)
+  expect tasks.isolated(() => written(numbered(3, 4), cell)) fails tasks.StopReport(_)
+}
+
+test "a cell far off its grid can be turned, unless its new place doesn't fit an Int" {
+  farthest = Cell { row: Int.min_value() + 2, column: Int.max_value() }
+  expect turn_cell(:rotate_180, numbered(2, 3), farthest)
+    == Cell { row: Int.max_value(), column: Int.min_value() + 3 }
+
+  beyond = Cell { row: farthest.row - 1, column: 0 }
+  sim.allow_panics(1)
+  expect tasks.isolated(
+    () => turn_cell(:rotate_180, numbered(2, 3), beyond)
+  ) fails tasks.StopReport(_)
 }

@@ -1,6 +1,7 @@
-// What follows when `turn_key` and `turn_value` obey the laws. This file is only here for its
-// proofs, and the package's users can't import it.
+// Rules about several calls, most of which follow when `turn_key` and `turn_value` obey the laws.
+// This file is only here for its proofs, and the package's users can't import it.
 
+import ./grid { Cell, Grid }
 import ./symmap { SymMap }
 
 // The types are fixed, but the group and the two functions can be any at all.
@@ -194,4 +195,12 @@ proof fn equal_shares(items: [Int], share: Int) {
     prove every item in rest { rest.count_of(item) == share }
     equal_shares(rest, share)
   }
+}
+
+// Writing one cell of a grid changes no other, so no two cells ever share an item.
+pub fn write_then_read(edit board: Grid<Int>, written: Cell, item: Int, asked: Cell) -> Int {
+  claim result == if asked == written { item } else { (old board).at(asked) }
+
+  board.at(written) = item
+  board.at(asked)
 }
