@@ -1,0 +1,36 @@
+// Which form of a key is stored, and which transformation a lookup reports. Users can see both, and
+// may have saved them, so these answers are written out and not taken from `<` or a group's list.
+
+import symmap { SymMap }
+import symmap/grid { Cell, Grid }
+import symmap/group { Group }
+import symmap/ring
+
+fn tiles(symmetries: Group<grid.Transform>) -> SymMap<grid.Transform, Grid<Char>, Int> {
+  SymMap.new(symmetries, grid.turn, symmap.unchanged)
+}
+
+fn necklaces(symmetries: Group<ring.Transform>) -> SymMap<ring.Transform, List<Char>, Int> {
+  SymMap.new(symmetries, ring.turn, symmap.unchanged)
+}
+
+test "grids are ordered by height, then width, and then items" {
+  expect grid.from_lines(["zzz"]) < grid.from_lines(["a", "a"])
+  expect grid.from_lines(["z"]) < grid.from_lines(["aa"])
+  expect grid.from_lines(["aa", "zz"]) < grid.from_lines(["ab", "aa"])
+}
+
+test "cells are ordered by row, and then by column" {
+  expect Cell { row: 0, column: 9 } < Cell { row: 1, column: 0 } < Cell { row: 1, column: 1 }
+}
+
+test "an oblong grid is filed lying flat, even if its items are smallest when it stands" {
+  home = tiles(grid.rotations_and_reflections()).canonical(grid.from_lines(["ab", "cd", "ef"]))
+  expect home.key == grid.from_lines(["ace", "bdf"]) and home.reached_by == [:transpose]
+}
+
+test "a ring is filed under its first form in dictionary order" {
+  beads = "badc".char_list()
+  expect necklaces(ring.rotations(4)).canonical(beads).key == "adcb".char_list()
+  expect necklaces(ring.rotations_and_reflections(4)).canonical(beads).key == "abcd".char_list()
+}
