@@ -44,9 +44,12 @@ test "sets of cells and overlays turn with their grid" {
     == from_lines([".#", "..", ".."])
 }
 
-test "the ready-made sets are groups" {
-  expect rotations_and_reflections().transforms.size == 8
-  expect rotations().transforms.size == 4 and rotations().inverse(:rotate_90) == :rotate_270
+// The order decides which transformation a lookup reports for a symmetric key.
+test "the ready-made sets are groups, with their rotations first" {
+  turns: List<Transform> = [:identity, :rotate_90, :rotate_180, :rotate_270]
+  expect rotations_and_reflections().transforms
+    == turns + [:flip_left_right, :flip_top_bottom, :transpose, :anti_transpose]
+  expect rotations().transforms == turns and rotations().inverse(:rotate_90) == :rotate_270
   expect flips().transforms == Transform.all.filter(transform => not transform.swaps_axes)
   expect mirror().transforms == [:identity, :flip_left_right]
 }

@@ -167,6 +167,8 @@ internal fn Group.with_inverses(
     transforms.has(inverse(transform)) and compose(transform, inverse(transform)) == identity
   }
 
+  claim result.transforms == transforms and result.identity == identity
+
   var inverses = Map<T, T>()
   for transform in transforms { inverses[transform] = inverse(transform) }
   Group { transforms, identity, compose, inverses }

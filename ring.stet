@@ -39,11 +39,23 @@ fn inverse(transform: Transform) -> Transform {
 
 // The rotations of a list of this size, as for a rhythm that repeats.
 pub fn rotations(size: RingSize) -> Group<Transform> {
+  claim result.transforms.size == size
+  claim every at, transform in result.transforms {
+    transform.size == size and transform.steps == at and not transform.is_reflected
+  }
+
   Group.with_inverses(all_steps(size, false), Transform { size, steps: 0 }, compose, inverse)
 }
 
 // The rotations and reflections of a list of this size, as for a bracelet that can be turned over.
 pub fn rotations_and_reflections(size: RingSize) -> Group<Transform> {
+  claim result.transforms.size == 2 * size
+  claim every at, transform in result.transforms {
+    transform.size == size
+      and transform.is_reflected == (at >= size)
+      and transform.steps == if at < size { at } else { at - size }
+  }
+
   transforms = all_steps(size, false) + all_steps(size, true)
   Group.with_inverses(transforms, Transform { size, steps: 0 }, compose, inverse)
 }

@@ -44,6 +44,14 @@ test "the ready-made groups pass the checks that they skip" {
   }
 }
 
+// The order decides which transformation a lookup reports for a symmetric key.
+test "the ready-made groups list rotations and then reflections, each by their steps" {
+  turns = [0, 1, 2].map(steps => Transform { size: 3, steps })
+  reflections = [0, 1, 2].map(steps => Transform { size: 3, steps, is_reflected: true })
+  expect rotations(3).transforms == turns
+  expect rotations_and_reflections(3).transforms == turns + reflections
+}
+
 test "a list of the wrong size and a position that's off the ring both panic" {
   step = Transform { size: 3, steps: 1 }
   sim.allow_panics(2)

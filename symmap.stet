@@ -97,6 +97,13 @@ pub fn SymMap.canonical(self, key: K) -> Canonical<T, K> {
     if @turn_key(transform, key) == result.key { result.reached_by.has(transform) }
   }
 
+  // The way that's listed first is also the first in the group's order.
+  claim every at, transform in @group.transforms {
+    if @turn_key(transform, key) == result.key {
+      @group.transforms[..at + 1].has(result.reached_by[0])
+    }
+  }
+
   first = @group.transforms[0]
   var smallest = @turn_key(first, key), reached_by: List<T> = [first]
   for at in 1..@group.transforms.size {
@@ -110,6 +117,10 @@ pub fn SymMap.canonical(self, key: K) -> Canonical<T, K> {
 
     invariant every earlier in tried {
       if @turn_key(earlier, key) == smallest { reached_by.has(earlier) }
+    }
+
+    invariant every place, earlier in tried {
+      if @turn_key(earlier, key) == smallest { @group.transforms[..place + 1].has(reached_by[0]) }
     }
 
     transform = @group.transforms[at]
@@ -173,6 +184,12 @@ pub fn SymMap.get(self, key: K) -> Found<T, V>? {
 
   claim if result is some(found) and @key_obeys_laws(key) {
     @turn_key(found.transform, @canonical(key).key) == key
+  }
+
+  // A symmetric key has several ways to its smallest form, and this undoes the first.
+  claim if result is some(found) {
+    @group.transforms.has(found.transform)
+      and @group.compose(@canonical(key).reached_by[0], found.transform) == @group.identity
   }
 
   home = @canonical(key)

@@ -34,3 +34,19 @@ test "a ring is filed under its first form in dictionary order" {
   expect necklaces(ring.rotations(4)).canonical(beads).key == "adcb".char_list()
   expect necklaces(ring.rotations_and_reflections(4)).canonical(beads).key == "abcd".char_list()
 }
+
+test "a symmetric grid's lookup undoes the first rotation that reaches its smallest form" {
+  var map = tiles(grid.rotations())
+  map.put(grid.from_lines(["ab", "ba"]), 1)
+  asked = grid.from_lines(["ba", "ab"])
+  expect map.canonical(asked).reached_by == [:rotate_90, :rotate_270]
+  expect map.get(asked)?.transform == :rotate_270
+  expect map.get(grid.from_lines(["ab", "ba"]))?.transform == :identity
+}
+
+test "a symmetric ring's lookup undoes the shortest rotation, though a reflection would do" {
+  var map = necklaces(ring.rotations_and_reflections(6))
+  map.put("aabaab".char_list(), 1)
+  expect map.get("abaaba".char_list())?.transform == ring.Transform { size: 6, steps: 5 }
+  expect map.get("aabaab".char_list())?.transform == ring.Transform { size: 6, steps: 0 }
+}

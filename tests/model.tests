@@ -50,10 +50,12 @@ fn compare<T: Key + Copy + Owned, K: Key + Ordered + Copy + Owned, V: Equal + Co
   for key in keys {
     forms = transforms.map(transform => turn_key(transform, key))
     smallest = forms.min() else panic("a group isn't empty")
-    expect map.canonical(key).key == smallest
+    ways = transforms.filter(transform => turn_key(transform, key) == smallest)
+    expect map.canonical(key).key == smallest and map.canonical(key).reached_by == ways
     expect map.has(key) == model.has(key) and map.get(key)?.value == model.get(key)
     found = map.get(key) else continue
     expect found.form_count == Set.of(forms).size
+    expect symmetries.compose(ways[0], found.transform) == symmetries.identity
     expect turn_key(found.transform, smallest) == key
     expect turn_value(found.transform, smallest, model[smallest]) == found.value
     filed[smallest] = model[smallest]
