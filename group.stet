@@ -25,7 +25,12 @@ pub type Group<T: Key + Copy + Owned> {
     @inverses.get(transform) is some(back)
       and @transforms.has(back)
       and @compose(transform, back) == @identity
+      and @compose(back, transform) == @identity
   }
+  claim every transform in @transforms {
+    @compose(@identity, transform) == transform and @compose(transform, @identity) == transform
+  }
+  claim every transform, _ in @inverses { @transforms.has(transform) }
 
 pub type GroupError<T> =
   | no_identity
@@ -76,6 +81,7 @@ pub fn Group.of(listed: [T], take compose: fn(T, T) -> T) -> Group<T> fails Grou
       inverses.get(earlier) is some(back)
         and transforms.has(back)
         and compose(earlier, back) == identity
+        and compose(back, earlier) == identity
     }
 
     inverses[transform] = transforms.first_where(other => {
@@ -134,11 +140,17 @@ pub fn Group.generated_by(
   Group.of(reached.keys(), compose)
 }
 
-pub fn Group.has(self, transform: T) -> Bool { @inverses.has(transform) }
+pub fn Group.has(self, transform: T) -> Bool {
+  claim result == @transforms.has(transform)
+
+  @inverses.has(transform)
+}
 
 // Returns the transformation that undoes this one.
 pub fn Group.inverse(self, transform: T) -> T {
   require @has(transform)
+  claim @transforms.has(result)
+  claim @compose(transform, result) == @identity and @compose(result, transform) == @identity
 
   @inverses[transform]
 }
@@ -164,7 +176,13 @@ internal fn Group.with_inverses(
   }
 
   proved require every transform in transforms {
-    transforms.has(inverse(transform)) and compose(transform, inverse(transform)) == identity
+    transforms.has(inverse(transform))
+      and compose(transform, inverse(transform)) == identity
+      and compose(inverse(transform), transform) == identity
+  }
+
+  proved require every transform in transforms {
+    compose(identity, transform) == transform and compose(transform, identity) == transform
   }
 
   claim result.transforms == transforms and result.identity == identity

@@ -2,6 +2,8 @@ fn add_hours(first: Int, second: Int) -> Int { (first + second) % 12 }
 fn add(first: Int, second: Int) -> Int { first + second }
 fn multiply(first: Int, second: Int) -> Int { first * second }
 fn keep_first(first: Int, _second: Int) -> Int { first }
+fn keep_second(_first: Int, second: Int) -> Int { second }
+fn look_up(first: Int, second: Int, rows: List<List<Int>>) -> Int { rows[first][second] }
 
 // Each list says where each position goes.
 fn chain(first: List<Int>, second: List<Int>) -> List<Int> { first.map(to => second[to]) }
@@ -21,7 +23,20 @@ test "a set that isn't a group is refused" {
   expect Group<Int>.of([0, 3], add_hours) fails :not_closed(3, 3)
   expect Group<Int>.of([], add_hours) fails :no_identity
   expect Group<Int>.of([1, 2], keep_first) fails :no_identity
+  expect Group<Int>.of([1, 2], keep_second) fails :no_identity
   expect Group<Int>.of([1, 0], multiply) fails :no_inverse(0)
+}
+
+// This passes every other check. But though 2 and then 3 changes nothing, 3 and then 2 makes 1.
+test "an inverse that works from one side only is refused" {
+  rows: List<List<Int>> = [
+    [0, 1, 2, 3, 4],
+    [1, 0, 3, 4, 2],
+    [2, 3, 4, 0, 1],
+    [3, 4, 1, 2, 0],
+    [4, 2, 0, 1, 3],
+  ]
+  expect Group<Int>.of([0, 1, 2, 3, 4], look_up(_, _, rows)) fails :no_inverse(2)
 }
 
 // This is closed, and has an identity and inverses, but 6 and -6 are the same half turn.
