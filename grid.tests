@@ -64,6 +64,8 @@ test "a grid is built, edited and read back" {
 
 test "rows of different lengths are refused" {
   expect from_lines(["ab", "é.", "c"]) fails Ragged { row: 2 }
+  expect from_lines(["a", "bc", ""]) fails Ragged { row: 1 }
+  expect "{Ragged { row: 2 }}" == "row 2 isn't the same length as row 0"
 }
 
 fn written(take board: Grid<Int>, cell: Cell) -> Grid<Int> {

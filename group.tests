@@ -60,5 +60,10 @@ test "generating stops beyond max_size, and not at it" {
 }
 
 test "a refusal says what's wrong" {
+  expect "{GroupError<Int>.no_identity}" == "no transformation leaves the others as they are"
   expect "{GroupError<Int>.not_closed(3, 4)}" == "3 and then 4 isn't among the transformations"
+  expect "{GroupError<Int>.no_inverse(3)}" == "no transformation undoes 3"
+  expect "{GroupError<Int>.redundant(6, -6)}" == "6 and -6 are two names for one transformation"
+  expect "{GroupError<Int>.too_large(9)}"
+    == "there are more transformations than max_size, which is 9"
 }

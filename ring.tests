@@ -9,6 +9,12 @@ test "a transformation reverses first, and then rotates toward the end" {
   expect turn(Transform { size: 4, steps: 1, is_reflected: true }, numbered(4)) == [0, 3, 2, 1]
 }
 
+test "a transformation is shown as what it does" {
+  step = Transform { size: 4, steps: 1 }
+  reflection = Transform { size: 4, steps: 3, is_reflected: true }
+  expect "{step}" == "rotate(1)" and "{reflection}" == "reverse_and_rotate(3)"
+}
+
 test "composing is doing one and then the other" {
   beads = numbered(each(1..7))
   transforms = rotations_and_reflections(beads.size).transforms

@@ -106,3 +106,14 @@ test "check_laws finds each way to disagree with the group" {
   expect SymMap.new(directions(), turn_word, halve)
     .check_laws("stop", 1) fails :value_composes_wrongly(true, true)
 }
+
+test "a refusal and a broken law say what's wrong" {
+  expect "{PutError<Int>.lacks_symmetry(3)}" == "3 leaves the key as it is, but changes the value"
+  expect "{PutError<Int>.not_reversible(3)}"
+    == "the value isn't the same after 3 is done and undone"
+  expect "{BrokenLaw<Int>.identity_changes_key}" == "the identity changes the key"
+  expect "{BrokenLaw<Int>.identity_changes_value}" == "the identity changes the value"
+  expect "{BrokenLaw<Int>.key_composes_wrongly(1, 2)}" == "turn_key disagrees with compose(1, 2)"
+  expect "{BrokenLaw<Int>.value_composes_wrongly(1, 2)}"
+    == "turn_value disagrees with compose(1, 2)"
+}
