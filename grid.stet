@@ -162,6 +162,8 @@ pub fn turn<Item: Copy + Owned>(transform: Transform, grid: Grid<Item>) -> Grid<
 // Says where a cell ends up when its grid is turned. This is the `turn_value` for one cell, such as
 // a move. The cell may lie outside the grid, as a tile's neighbor does.
 pub fn turn_cell<Item: Copy + Owned>(transform: Transform, grid: Grid<Item>, cell: Cell) -> Cell {
+  claim moves(transform, grid.height, grid.width, cell, result)
+
   (row, column, height, width) = if transform.swaps_axes {
     (cell.column, cell.row, grid.width, grid.height)
   } else {
@@ -181,6 +183,14 @@ pub fn turn_cells<Item: Copy + Owned>(
   grid: Grid<Item>,
   cells: Set<Cell>,
 ) -> Set<Cell> {
+  claim every from in cells {
+    any to in result { moves(transform, grid.height, grid.width, from, to) }
+  }
+
+  claim every to in result {
+    any from in cells { moves(transform, grid.height, grid.width, from, to) }
+  }
+
   var turned = Set<Cell>()
   for cell in cells { turned.add(turn_cell(transform, grid, cell)) }
   turned
@@ -197,6 +207,22 @@ pub fn turn_overlay<Item: Copy + Owned, Mark: Copy + Owned>(
 
 fn flipped(is_flipped: Bool, at: Int, size: Int) -> Int {
   if is_flipped { size - 1 - at } else { at }
+}
+
+// Whether a transformation moves one cell to the other, in a grid of this size. It goes by the
+// transformation's name, so that it doesn't share a mistake in the table of steps.
+spec fn moves(transform: Transform, height: Int, width: Int, from: Cell, to: Cell) -> Bool {
+  (from_bottom, from_right) = (height - 1 - from.row, width - 1 - from.column)
+  match transform {
+    :identity => to.row == from.row and to.column == from.column
+    :rotate_90 => to.row == from.column and to.column == from_bottom
+    :rotate_180 => to.row == from_bottom and to.column == from_right
+    :rotate_270 => to.row == from_right and to.column == from.row
+    :flip_left_right => to.row == from.row and to.column == from_right
+    :flip_top_bottom => to.row == from_bottom and to.column == from.column
+    :transpose => to.row == from.column and to.column == from.row
+    :anti_transpose => to.row == from_right and to.column == from_bottom
+  }
 }
 
 // The index in a grid of this size of the item that's at this index once the grid is turned.

@@ -95,6 +95,7 @@ pub fn turn<Item: Copy + Owned>(transform: Transform, items: List<Item>) -> List
 // Says where a position ends up when its list is turned. This is the `turn_value` for one position.
 pub fn turn_position<Item: Copy + Owned>(transform: Transform, _items: List<Item>, at: Int) -> Int {
   require 0 <= at < transform.size
+  claim moves(transform, at, result)
 
   start = if transform.is_reflected { transform.size - 1 - at } else { at }
   wrapped(start + transform.steps, transform.size)
@@ -106,6 +107,14 @@ pub fn turn_positions<Item: Copy + Owned>(
   items: List<Item>,
   positions: Set<Int>,
 ) -> Set<Int> {
+  claim every from in positions {
+    any to in result { moves(transform, from, to) }
+  }
+
+  claim every to in result {
+    any from in positions { moves(transform, from, to) }
+  }
+
   var turned = Set<Int>()
   for at in positions { turned.add(turn_position(transform, items, at)) }
   turned
@@ -123,4 +132,12 @@ pub fn turn_overlay<Item: Copy + Owned, Mark: Copy + Owned>(
 // Brings a position that's less than one lap past the end back onto the ring.
 fn wrapped(at: Int, size: RingSize) -> Int {
   if at < size { at } else { at - size }
+}
+
+// Whether a transformation moves one position on the ring to the other.
+spec fn moves(transform: Transform, from: Int, to: Int) -> Bool {
+  distance = if transform.is_reflected { to + from + 1 - transform.size } else { to - from }
+  0 <= from < transform.size
+    and 0 <= to < transform.size
+    and (distance == transform.steps or distance == transform.steps - transform.size)
 }

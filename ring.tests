@@ -66,3 +66,17 @@ test "a list of the wrong size and a position that's off the ring both panic" {
   expect tasks.isolated(() => turn(step, beads)) fails tasks.StopReport(_)
   expect tasks.isolated(() => turn_position(step, numbered(3), at)) fails tasks.StopReport(_)
 }
+
+test "an overlay, a set or a second transformation that doesn't fit the ring panics" {
+  step = Transform { size: 3, steps: 1 }
+  sim.allow_panics(3)
+  size = each(2, 4)
+  positions = Set.of([0, each(-1, 3)])
+  expect tasks.isolated(
+    () => turn_overlay(step, numbered(3), numbered(size))
+  ) fails tasks.StopReport(_)
+  expect tasks.isolated(() => turn_positions(step, numbered(3), positions)) fails tasks.StopReport(
+    _
+  )
+  expect tasks.isolated(() => compose(step, Transform { size, steps: 0 })) fails tasks.StopReport(_)
+}

@@ -1,4 +1,4 @@
-// Turning a grid or a cell obeys the laws that a map relies on.
+// Turning a grid, a cell, a set of cells or an overlay obeys the laws that a map relies on.
 
 part of grid
 
@@ -18,6 +18,41 @@ pub proof fn grids_obey_laws(first: Transform, second: Transform, grid: Grid<Int
   prove every at in 0..twice.items.size { twice.items[at] == direct.items[at] } by {
     sources_compose(first, second, grid.height, grid.width, at)
   }
+}
+
+pub proof fn overlays_obey_laws(
+  first: Transform,
+  second: Transform,
+  grid: Grid<Int>,
+  overlay: Grid<Int>,
+) {
+  claim turn_overlay(:identity, grid, overlay) == overlay
+  claim turn_overlay(second, turn(first, grid), turn_overlay(first, grid, overlay))
+    == turn_overlay(compose(first, second), grid, overlay)
+
+  grids_obey_laws(first, second, overlay)
+}
+
+pub proof fn cell_sets_obey_laws(
+  first: Transform,
+  second: Transform,
+  grid: Grid<Int>,
+  cells: Set<Cell>,
+) {
+  claim turn_cells(:identity, grid, cells) == cells
+  claim turn_cells(second, turn(first, grid), turn_cells(first, grid, cells))
+    == turn_cells(compose(first, second), grid, cells)
+}
+
+// A map compares values by `==`, which ignores a Set's order, so turning one has to ignore it too.
+pub proof fn equal_sets_turn_alike(
+  transform: Transform,
+  grid: Grid<Int>,
+  one: Set<Cell>,
+  other: Set<Cell>,
+) {
+  require one == other
+  claim turn_cells(transform, grid, one) == turn_cells(transform, grid, other)
 }
 
 proof fn sources_compose(first: Transform, second: Transform, height: Size, width: Size, at: Int) {

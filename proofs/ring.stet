@@ -1,4 +1,4 @@
-// Turning a list or a position obeys the laws that a map relies on.
+// Turning a list, a position, a set of them or an overlay obeys the laws that a map relies on.
 
 part of ring
 
@@ -13,4 +13,48 @@ pub proof fn positions_obey_laws(first: Transform, second: Transform, items: Lis
   claim turn_position(Transform { size: first.size, steps: 0 }, items, at) == at
   claim turn_position(second, turn(first, items), turn_position(first, items, at))
     == turn_position(compose(first, second), items, at)
+}
+
+pub proof fn overlays_obey_laws(
+  first: Transform,
+  second: Transform,
+  items: List<Int>,
+  overlay: List<Int>,
+) {
+  require first.size == items.size, second.size == items.size, overlay.size == items.size
+  claim turn_overlay(Transform { size: first.size, steps: 0 }, items, overlay) == overlay
+  claim turn_overlay(second, turn(first, items), turn_overlay(first, items, overlay))
+    == turn_overlay(compose(first, second), items, overlay)
+}
+
+pub proof fn position_sets_obey_laws(
+  first: Transform,
+  second: Transform,
+  items: List<Int>,
+  positions: Set<Int>,
+) {
+  require first.size == items.size, second.size == items.size, items.size <= Size.max_items()
+  claim if turn_positions(Transform { size: first.size, steps: 0 }, items, positions) returns same {
+    same == positions
+  }
+
+  claim if turn_positions(first, items, positions) returns once
+      and turn_positions(second, turn(first, items), once) returns twice
+      and turn_positions(compose(first, second), items, positions) returns direct {
+    twice == direct
+  }
+}
+
+// A map compares values by `==`, which ignores a Set's order, so turning one has to ignore it too.
+pub proof fn equal_sets_turn_alike(
+  transform: Transform,
+  items: List<Int>,
+  one: Set<Int>,
+  other: Set<Int>,
+) {
+  require one == other, items.size <= Size.max_items()
+  claim if turn_positions(transform, items, one) returns one_turned
+      and turn_positions(transform, items, other) returns other_turned {
+    one_turned == other_turned
+  }
 }
