@@ -202,6 +202,8 @@ pub fn turn_overlay<Item: Copy + Owned, Mark: Copy + Owned>(
   _grid: Grid<Item>,
   overlay: Grid<Mark>,
 ) -> Grid<Mark> {
+  claim identical(result, turn(transform, overlay))
+
   turn(transform, overlay)
 }
 

@@ -126,6 +126,8 @@ pub fn turn_overlay<Item: Copy + Owned, Mark: Copy + Owned>(
   _items: List<Item>,
   overlay: List<Mark>,
 ) -> List<Mark> {
+  claim identical(result, turn(transform, overlay))
+
   turn(transform, overlay)
 }
 

@@ -55,6 +55,20 @@ pub proof fn equal_sets_turn_alike(
   claim turn_cells(transform, grid, one) == turn_cells(transform, grid, other)
 }
 
+// An action that ignored its transformation would obey the laws too. This ties `turn` to
+// `turn_cell`, which is proved to do what each transformation's name says.
+pub proof fn a_cell_follows_its_item(transform: Transform, grid: Grid<Int>, cell: Cell) {
+  require 0 <= cell.row < grid.height, 0 <= cell.column < grid.width
+
+  spec turned = turn(transform, grid)
+  spec moved = turn_cell(transform, grid, cell)
+
+  claim 0 <= moved.row < turned.height and 0 <= moved.column < turned.width
+  claim turned.at(moved) == grid.at(cell)
+
+  index_splits(moved.row, moved.column, turned.height, turned.width)
+}
+
 proof fn sources_compose(first: Transform, second: Transform, height: Size, width: Size, at: Int) {
   require 0 <= at < height * width
 
