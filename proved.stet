@@ -60,11 +60,29 @@ pub fn put_then_get_turned(edit map: AnyMap, key: Int, value: Int, transform: In
   map.get(turned)?.value
 }
 
-// A value is refused exactly when it lacks a symmetry of its key.
+// A write never changes what's read with an unrelated key.
+pub fn put_then_get_unrelated(edit map: AnyMap, key: Int, value: Int, other: Int) -> Int? {
+  proved require map.key_obeys_laws(key) and map.key_obeys_laws(other)
+  proved require every transform in map.group.transforms { map.turn_key(transform, key) != other }
+  claim if succeeds { result == (old map).get(other)?.value }
+
+  proof related_keys_share_an_entry(map, key, other)
+  map.put(key, value)
+  map.get(other)?.value
+}
+
+// A value is refused exactly when it lacks a symmetry of its key, and the refusal names one.
 pub fn put_lawful(edit map: AnyMap, key: Int, value: Int) {
   proved require is_lawful(map, key, value)
   claim fails == any transform in map.group.transforms {
     map.turn_key(transform, key) == key and map.turn_value(transform, key, value) != value
+  }
+
+  claim if fails {
+    fails :lacks_symmetry(named)
+      and map.group.transforms.has(named)
+      and map.turn_key(named, key) == key
+      and map.turn_value(named, key, value) != value
   }
 
   proof {

@@ -142,6 +142,9 @@ pub fn SymMap.canonical(self, key: K) -> Canonical<T, K> {
 pub fn SymMap.put(edit self, key: K, value: V) fails PutError<T> {
   claim if succeeds { @get(key) is some(found) and found.value == value }
   claim if fails { identical(self, old self) }
+  claim if succeeds {
+    @size() == (old self).size() + if (old self).has(key) { 0 } else { 1 }
+  }
 
   // Only the entry under the key's smallest form changes.
   claim identical(self, SymMap { ..old self, filed: @filed })
@@ -203,11 +206,17 @@ pub fn SymMap.get(self, key: K) -> Found<T, V>? {
   }
 }
 
-pub fn SymMap.has(self, key: K) -> Bool { @filed.has(@canonical(key).key) }
+pub fn SymMap.has(self, key: K) -> Bool {
+  claim if @get(key) returns found { result == (found is not none) }
+
+  @filed.has(@canonical(key).key)
+}
 
 // Removes the entry for every form of this key, and returns its value, turned to match the key.
 pub fn SymMap.remove(edit self, key: K) -> ignorable V? {
   claim identical(result, (old self).get(key)?.value) and not @has(key)
+  claim @size() == (old self).size() - if (old self).has(key) { 1 } else { 0 }
+  claim identical(self, SymMap { ..old self, filed: @filed })
   claim every other: K {
     other == (old self).canonical(key).key or identical(@filed.get(other), (old @filed).get(other))
   }
