@@ -54,6 +54,30 @@ GroupError<T: Shown> is Shown {
 // Makes a group of exactly these transformations, after checking every pair of them. It doesn't
 // try every triple for associativity, since no promise of a map depends on that.
 pub fn Group.of(listed: [T], take compose: fn(T, T) -> T) -> Group<T> fails GroupError<T> {
+  claim if succeeds {
+    every transform: T { result.transforms.has(transform) == listed.has(transform) }
+  }
+
+  // Each reason for a refusal is true, so a real group is never refused.
+  claim if fails :not_closed(first, second) {
+    listed.has(first) and listed.has(second) and not listed.has(compose(first, second))
+  }
+
+  claim if fails :no_identity {
+    every candidate in listed { not is_identity(listed, compose, candidate) }
+  }
+
+  claim if fails :no_inverse(transform) {
+    listed.has(transform) and any identity in listed {
+      is_identity(listed, compose, identity) and every other in listed {
+        compose(transform, other) != identity or compose(other, transform) != identity
+      }
+    }
+  }
+
+  claim if fails :redundant(one, other) { are_alike(listed, compose, one, other) }
+  claim never fails :too_large(_)
+
   // A transformation that's listed twice would be counted twice among a key's forms.
   members = Set.of(listed)
   transforms = members.keys()
@@ -73,6 +97,9 @@ pub fn Group.of(listed: [T], take compose: fn(T, T) -> T) -> Group<T> fails Grou
       other => compose(candidate, other) == other and compose(other, candidate) == other
     )
   }) else fail :no_identity
+
+  // This names the identity that the claim about :no_inverse asks for.
+  prove listed.has(identity) and is_identity(listed, compose, identity)
 
   var inverses = Map<T, T>()
   for at, transform in transforms {
@@ -97,6 +124,7 @@ pub fn Group.of(listed: [T], take compose: fn(T, T) -> T) -> Group<T> fails Grou
 // wrong. They show by giving the same result when a third transformation follows them.
 fn check_no_two_alike<T: Key + Copy + Owned>(transforms: [T], take compose: fn(T, T) -> T)
     fails GroupError<T> {
+  proved require transforms.all_distinct(transform => transform)
   claim if succeeds {
     every second in transforms {
       every one in transforms {
@@ -107,11 +135,19 @@ fn check_no_two_alike<T: Key + Copy + Owned>(transforms: [T], take compose: fn(T
     }
   }
 
+  claim if fails {
+    fails :redundant(one, other) and are_alike(transforms, compose, one, other)
+  }
+
   for second in transforms {
     var first_by_result = Map<T, T>()
     for at, first in transforms {
       invariant every earlier in transforms[..at] {
         first_by_result.get(compose(earlier, second)) == earlier
+      }
+
+      invariant every both, earlier in first_by_result {
+        transforms[..at].has(earlier) and compose(earlier, second) == both
       }
 
       if first_by_result.put(compose(first, second), first) is some(earlier) {
@@ -128,6 +164,10 @@ pub fn Group.generated_by(
   take compose: fn(T, T) -> T,
   max_size: Size = 10_000,
 ) -> Group<T> fails GroupError<T> {
+  claim if succeeds {
+    every generator in generators { result.transforms.has(generator) }
+  }
+
   var reached = Set.of(generators), done = 0
   while done < reached.size {
     decreases max_size - done
@@ -190,4 +230,27 @@ internal fn Group.with_inverses(
   var inverses = Map<T, T>()
   for transform in transforms { inverses[transform] = inverse(transform) }
   Group { transforms, identity, compose, inverses }
+}
+
+spec fn is_identity<T: Key + Copy + Owned>(
+  transforms: [T],
+  compose: fn(T, T) -> T,
+  candidate: T,
+) -> Bool {
+  every other in transforms {
+    compose(candidate, other) == other and compose(other, candidate) == other
+  }
+}
+
+// These two differ, yet give the same result when some third transformation follows them.
+spec fn are_alike<T: Key + Copy + Owned>(
+  transforms: [T],
+  compose: fn(T, T) -> T,
+  one: T,
+  other: T,
+) -> Bool {
+  one != other
+    and transforms.has(one)
+    and transforms.has(other)
+    and any second in transforms { compose(one, second) == compose(other, second) }
 }

@@ -53,6 +53,22 @@ test "generators are completed to a group" {
   expect shuffles.inverse([1, 2, 3, 0]) == [3, 0, 1, 2]
 }
 
+type Hours = Int where 0 <= it < 12
+
+test "hours generate just the multiples of their common divisor" (
+  first: Hours,
+  others: List<Hours>,
+) {
+  var generators: List<Int> = [first], divisor = Int(first).gcd(12)
+  for hours in others {
+    generators.push(hours)
+    divisor = divisor.gcd(hours)
+  }
+
+  expect Group<Int>.generated_by(generators, add_hours).transforms.sorted()
+    == List.filled_by(12 / divisor, multiple => multiple * divisor)
+}
+
 test "generating stops beyond max_size, and not at it" {
   expect Group<Int>.generated_by([1], add) fails :too_large(10_000)
   expect Group<Int>.generated_by([1], add_hours, max_size: 11) fails :too_large(11)
