@@ -62,6 +62,17 @@ test "a grid is built, edited and read back" {
   expect from_lines([]).cells().is_empty() and from_lines(["", ""]).rows().size == 2
 }
 
+test "cells are listed row by row" {
+  expect numbered(2, 3).cells().map(cell => (cell.row, cell.column))
+    == [(0, 0), (0, 1), (0, 2), (1, 0), (1, 1), (1, 2)]
+}
+
+test "a grid with no cells still has a height and a width" {
+  expect from_lines([]) == Grid<Char>.filled(0, 0, '.')
+  expect from_lines(["", ""]) == Grid<Char>.filled(2, 0, '.')
+  expect turn(:rotate_90, from_lines(["", ""])) == Grid<Char>.filled(0, 2, '.')
+}
+
 test "rows of different lengths are refused" {
   expect from_lines(["ab", "é.", "c"]) fails Ragged { row: 2 }
   expect from_lines(["a", "bc", ""]) fails Ragged { row: 1 }

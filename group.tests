@@ -53,6 +53,12 @@ test "generators are completed to a group" {
   expect shuffles.inverse([1, 2, 3, 0]) == [3, 0, 1, 2]
 }
 
+// The order decides which transformation a lookup reports for a symmetric key.
+test "a generated group lists its generators, and then each member followed by each of them" {
+  expect Group<List<Int>>.generated_by([[1, 0, 2], [0, 2, 1]], chain).transforms
+    == [[1, 0, 2], [0, 2, 1], [0, 1, 2], [2, 0, 1], [1, 2, 0], [2, 1, 0]]
+}
+
 type Hours = Int where 0 <= it < 12
 
 test "hours generate just the multiples of their common divisor" (
@@ -72,6 +78,7 @@ test "hours generate just the multiples of their common divisor" (
 test "generating stops beyond max_size, and not at it" {
   expect Group<Int>.generated_by([1], add) fails :too_large(10_000)
   expect Group<Int>.generated_by([1], add_hours, max_size: 11) fails :too_large(11)
+  expect Group<Int>.generated_by([1, 2, 3], add_hours, max_size: 1) fails :too_large(1)
   expect Group<Int>.generated_by([1], add_hours, max_size: 12).transforms.size == 12
 }
 

@@ -58,6 +58,8 @@ test "the ready-made groups list rotations and then reflections, each by their s
   expect rotations_and_reflections(3).transforms == turns + reflections
 }
 
+test "a ring has at least one item" { expect RingSize.of(0) is none and RingSize.of(1) == 1 }
+
 test "a list of the wrong size and a position that's off the ring both panic" {
   step = Transform { size: 3, steps: 1 }
   sim.allow_panics(2)

@@ -117,3 +117,23 @@ test "a refusal and a broken law say what's wrong" {
   expect "{BrokenLaw<Int>.value_composes_wrongly(1, 2)}"
     == "turn_value disagrees with compose(1, 2)"
 }
+
+// Reading backward is its own inverse, so these use thirds of a turn to tell the two apart.
+fn add_thirds(first: Int, second: Int) -> Int { (first + second) % 3 }
+fn thirds() -> Group<Int> { Group<Int>.of([0, 1, 2], add_thirds) }
+
+// This wrongly stays put for two thirds of a turn from 1.
+fn stick(turn: Int, at: Int) -> Int {
+  if (turn, at) == (2, 1) { at } else { add_thirds(turn, at) }
+}
+
+fn stick_value(turn: Int, _key: Int, at: Int) -> Int { stick(turn, at) }
+
+test "a failure names its transformations in the order that they were done" {
+  expect SymMap<Int, Int, Int>.new(thirds(), stick, unchanged)
+    .check_laws(0, 0) fails :key_composes_wrongly(1, 2)
+
+  var map = SymMap.new(thirds(), add_thirds, stick_value)
+  expect map.check_laws(0, 0) fails :value_composes_wrongly(1, 2)
+  expect map.put(2, 0) fails :not_reversible(1)
+}
