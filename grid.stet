@@ -146,10 +146,6 @@ pub fn turn<Item: Copy + Owned>(transform: Transform, grid: Grid<Item>) -> Grid<
 
     start = flipped(transform.flips_top_bottom, row, height) * row_stride
     for column in 0..width {
-      invariant every at, item in items {
-        identical(some(item), grid.items.get(source(transform, grid.height, grid.width, at)))
-      }
-
       items.push(
         grid.items[start + flipped(transform.flips_left_right, column, width) * column_stride]
       )

@@ -89,8 +89,10 @@ pub fn put_lawful(edit map: AnyMap, key: Int, value: Int) {
     home = map.canonical(key)
     there = home.reached_by[0]
     back = map.group.inverse(there)
-    stored = map.turn_value(there, key, value)
-    prove map.turn_value(back, home.key, stored) == value
+
+    // The value reads back, so the refusal can't be :not_reversible.
+    prove map.turn_value(back, home.key, map.turn_value(there, key, value)) == value
+
     prove every transform in map.group.transforms {
       if map.turn_key(transform, key) == key {
         home.reached_by.has(map.group.compose(transform, there))
@@ -127,11 +129,12 @@ pub proof fn form_count_is_exact(map: AnyMap, key: Int, forms: List<Int>) {
   smallest_form_count(map, key, forms)
   prove every form in forms { forms.count_of(form) == ways } by {
     if forms.find(form) is some(at) {
-      prove map.turn_key(map.group.transforms[at], key) == form
       related_keys_share_an_entry(map, key, form)
       there = map.canonical(form).reached_by[0]
+
+      // This form and the smallest can each be turned into the other.
       prove map.turn_key(there, form) == home.key
-      prove map.turn_key(map.group.inverse(there), home.key) == form
+        and map.turn_key(map.group.inverse(there), home.key) == form
       turned_form_is_as_common(map, key, forms, form, there)
 
       // The same holds the other way, so this form is exactly as common as the smallest.
