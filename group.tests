@@ -1,3 +1,6 @@
+import sim
+import tasks
+
 fn add_hours(first: Int, second: Int) -> Int { (first + second) % 12 }
 fn add(first: Int, second: Int) -> Int { first + second }
 fn multiply(first: Int, second: Int) -> Int { first * second }
@@ -13,6 +16,12 @@ test "a group finds its identity and its inverses, wherever they're listed" {
   expect group.identity == 0
   expect group.transforms.map(hours => group.inverse(hours)) == [9, 3, 0, 6]
   expect group.has(9) and not group.has(1)
+}
+
+test "asking for the inverse of a transformation that's outside the group panics" {
+  quarters = Group<Int>.of([0, 3, 6, 9], add_hours)
+  sim.allow_panics(1)
+  expect tasks.isolated(() => quarters.inverse(1)) fails tasks.StopReport(_)
 }
 
 test "a transformation that's listed twice counts once" {
