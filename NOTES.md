@@ -25,9 +25,17 @@
 - A transformation that's listed twice counts once. An empty set is refused, as it has no identity.
 - If a key is symmetric, several transformations reach its smallest form. A lookup reports the
   inverse of the first, in the group's order.
+- A grid's group lists whichever it has of these, in this order: identity, rotate_90, rotate_180,
+  rotate_270, flip_left_right, flip_top_bottom, transpose and anti_transpose.
+- A generated group lists its generators, and then what each member makes when each generator
+  follows it.
+- Grids are ordered by height, then width, and then items row by row. So an oblong grid is filed
+  lying flat, if its group can lay it flat. Cells are ordered by row, and then by column.
+- A ring's transformation is shown as `rotate(n)` or `reverse_and_rotate(n)`.
 - A write replaces the entry for every form of its key.
 - Values are compared by `==`. One that wouldn't read back equal is refused, and so is any NaN.
 - A grid may have no rows or no columns. A cell that's a value may lie outside its grid, and
   turning it panics only if its new row or column doesn't fit an Int.
+- A grid's overlay may have another shape than its key. A ring's has to have the ring's size.
 - A ring has at least one item.
 - Two different values that compose as the same transformation are refused.

@@ -78,27 +78,69 @@ pair, which took 30 ms for 720 transformations and 1.5 s for 5,040.
 
 ## What's proved
 
-These are about calls that return. They're proved for any group and any two functions, with Ints as
-the transformations, keys and values.
+Every proof is about calls that return, so none rules out a panic.
+
+### The map
+
+These are proved for any group and any two functions, with Ints as the transformations, keys and
+values.
 
 - An entry is filed under its key's smallest form. Writing or removing it changes no other entry,
   and a refusal changes nothing.
 - After a write succeeds, reading with that key gives a value equal to the one written. This needs
   no laws, because `put` checks it on every call.
+- A lookup's `transform` undoes the first transformation, in the group's order, that turns your key
+  into its smallest form.
+- `has` and `remove` agree with `get`. `size` goes up by one for a new entry and down by one for a
+  removed one, and otherwise stays the same.
 
 If the two functions obey the laws:
 
 - Two keys share an entry exactly when a transformation turns one into the other.
-- After a write, reading with a turned key gives the value turned in the same way.
-- A value is refused exactly when it lacks a symmetry of its key.
+- After a write, reading with a turned key gives the value turned in the same way, and reading with
+  an unrelated key gives the value that it gave before.
+- A value is refused exactly when it lacks a symmetry of its key, and the refusal names one that it
+  lacks.
 - A lookup's `transform` turns the stored key and value into yours, and its `form_count` is the
   number of distinct forms that your key has.
 
 `check_laws` is proved to pass exactly when the laws hold for the key and value that it's given.
-`grid.turn`, `grid.turn_cell`, `ring.turn` and `ring.turn_position` are proved to obey them, on
-grids and lists of Ints of any size.
 
-The rest is only tested: that each ready-made transformation and group is what its name says, the
-actions on Sets and overlays, building grids, which sets `Group.of` accepts and `generated_by`
-finds, the transformation that a refusal names, `has`, `size` and `each`. The tests also compare
-maps of grids and rings with a model that stores every orientation.
+### Groups
+
+These are proved for groups of Ints.
+
+- Every `Group` is closed, with no duplicates, and its identity and inverses work from both sides.
+  That `compose` is associative is neither proved nor checked, and the map's proofs don't need it.
+- `Group.of` keeps exactly the transformations that you list. If it refuses them, its reason is
+  true, so it never refuses a real group.
+- A group from `generated_by` has all of its generators.
+
+### Grids and rings
+
+These are proved for grids and lists of Ints, of any size.
+
+- Every ready-made action obeys the laws: `turn`, `turn_cell`, `turn_cells`, `turn_position`,
+  `turn_positions` and both of the `turn_overlay`s.
+- A cell or a position moves as its transformation's name says, and its item moves with it.
+- A turned Set has exactly the turned places, and equal Sets stay equal, whatever their order. An
+  overlay turns as a key does.
+- A ring's group lists every rotation and then, if it has them, every reflection, by their steps.
+- Writing one cell of a grid changes no other.
+
+### What's only checked or tested
+
+These are checked at run time, and panic: a cell that's off the grid in `Grid.at`, a list, overlay,
+position or second transformation that doesn't fit its ring, and `Group.inverse` of a transformation
+that isn't in the group.
+
+No proof joins the map's rules to the ready-made actions. Instead, the tests compare maps of grids
+and rings, with Sets as their values, with a model that stores every orientation. If your own values
+can be equal without being identical, as Sets can, your `turn_value` has to keep equal values equal.
+Nothing checks that.
+
+The rest is only tested: which transformations each grid group has and in what order, how grids and
+cells are ordered, building grids and listing their rows and cells, that `generated_by` finds the
+smallest group and in what order, its `max_size`, that `Group.of` keeps your order, that a new map
+is empty, `each`, what `:not_reversible` and a broken law name, and the text of each failure and of
+a ring's transformations.
