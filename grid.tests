@@ -73,6 +73,13 @@ test "a grid with no cells still has a height and a width" {
   expect turn(:rotate_90, from_lines(["", ""])) == Grid<Char>.filled(0, 2, '.')
 }
 
+test "a grid with no cells turns at once, however long its other side is" {
+  long = 1_000_000_000_000_000
+  (wide, tall) = (Grid.filled(0, long, 0), Grid.filled(long, 0, 0))
+  expect turn(:rotate_90, wide) == tall
+  expect turn(:flip_top_bottom, tall) == tall
+}
+
 test "rows of different lengths are refused" {
   expect from_lines(["ab", "é.", "c"]) fails Ragged { row: 2 }
   expect from_lines(["a", "bc", ""]) fails Ragged { row: 1 }
