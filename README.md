@@ -127,6 +127,7 @@ These are proved for grids and lists of Ints, of any size.
   overlay turns as a key does.
 - A ring's group lists every rotation and then, if it has them, every reflection, by their steps.
 - Writing one cell of a grid changes no other.
+- The work of turning a grid is at most proportional to its number of cells, whatever its shape.
 
 ### What's only checked or tested
 

@@ -135,6 +135,9 @@ pub fn turn<Item: Copy + Owned>(transform: Transform, grid: Grid<Item>) -> Grid<
     (grid.height, grid.width)
   }
 
+  // A grid with no columns may have any number of rows, and the loop would visit them all.
+  if width == 0 { return Grid { height, width, items: [] } }
+
   (row_stride, column_stride) = if transform.swaps_axes { (1, height) } else { (width, 1) }
   var items = List<Item>()
   items.reserve(grid.items.size)
