@@ -82,3 +82,10 @@ test "an overlay, a set or a second transformation that doesn't fit the ring pan
   )
   expect tasks.isolated(() => compose(step, Transform { size, steps: 0 })) fails tasks.StopReport(_)
 }
+
+test "a position isn't turned as if its list were shorter" {
+  sim.allow_panics(1)
+  expect tasks.isolated(
+    () => turn_position(Transform { size: 3, steps: 1 }, numbered(5), 2)
+  ) fails tasks.StopReport(_)
+}
