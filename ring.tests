@@ -89,3 +89,22 @@ test "a position isn't turned as if its list were shorter" {
     () => turn_position(Transform { size: 3, steps: 1 }, numbered(5), 2)
   ) fails tasks.StopReport(_)
 }
+
+fn answers(action: concurrent fn()) -> Bool {
+  tasks.isolated(action) catch tasks.StopReport(_) { return false }
+  true
+}
+
+test "every action answers just when its list fits the ring" {
+  transform = Transform { size: each(1..4), steps: 0, is_reflected: each(false, true) }
+  beads = numbered(each(0..5))
+  sim.allow_panics(5)
+  answered = [
+    answers(() => { _ = turn(transform, beads) }),
+    answers(() => { _ = turn_position(transform, beads, 0) }),
+    answers(() => { _ = turn_positions(transform, beads, Set()) }),
+    answers(() => { _ = turn_positions(transform, beads, Set.of([0])) }),
+    answers(() => { _ = turn_overlay(transform, beads, numbered(transform.size)) }),
+  ]
+  expect answered == [beads.size == transform.size; 5]
+}
