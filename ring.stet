@@ -93,8 +93,8 @@ pub fn turn<Item: Copy + Owned>(transform: Transform, items: List<Item>) -> List
 }
 
 // Says where a position ends up when its list is turned. This is the `turn_value` for one position.
-pub fn turn_position<Item: Copy + Owned>(transform: Transform, _items: List<Item>, at: Int) -> Int {
-  require 0 <= at < transform.size
+pub fn turn_position<Item: Copy + Owned>(transform: Transform, items: List<Item>, at: Int) -> Int {
+  require items.size == transform.size, 0 <= at < transform.size
   claim moves(transform, at, result)
 
   start = if transform.is_reflected { transform.size - 1 - at } else { at }
@@ -107,6 +107,7 @@ pub fn turn_positions<Item: Copy + Owned>(
   items: List<Item>,
   positions: Set<Int>,
 ) -> Set<Int> {
+  require items.size == transform.size
   claim every from in positions {
     any to in result { moves(transform, from, to) }
   }
@@ -123,9 +124,10 @@ pub fn turn_positions<Item: Copy + Owned>(
 // The `turn_value` for a second list that turns with the key, such as a label for each bead.
 pub fn turn_overlay<Item: Copy + Owned, Mark: Copy + Owned>(
   transform: Transform,
-  _items: List<Item>,
+  items: List<Item>,
   overlay: List<Mark>,
 ) -> List<Mark> {
+  require items.size == transform.size
   claim identical(result, turn(transform, overlay))
 
   turn(transform, overlay)

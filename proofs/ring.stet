@@ -52,7 +52,7 @@ pub proof fn equal_sets_turn_alike(
   one: Set<Int>,
   other: Set<Int>,
 ) {
-  require one == other, items.size <= Size.max_items()
+  require one == other, transform.size == items.size, items.size <= Size.max_items()
   claim if turn_positions(transform, items, one) returns one_turned
       and turn_positions(transform, items, other) returns other_turned {
     one_turned == other_turned
