@@ -53,6 +53,15 @@ test "two names for one transformation are refused" {
   expect Group<Int>.of([0, 6, -6], add_hours) fails :redundant(6, -6)
 }
 
+// These shuffle three cards, and each is named by where it puts card 2. So 0 and 1 are swaps, and 2
+// is the identity. The table follows card 2 correctly, and passes every other check. But one swap
+// and then the other moves all three cards, which neither swap does.
+test "a set that only seems closed, because its compose isn't associative, is refused" {
+  rows: List<List<Int>> = [[2, 0, 0], [1, 2, 1], [0, 1, 2]]
+  expect Group<Int>.of([0, 1, 2], look_up(_, _, rows)) fails _
+  expect Group<Int>.generated_by([0, 1], look_up(_, _, rows)) fails _
+}
+
 test "generators are completed to a group" {
   expect Group<Int>.generated_by([8], add_hours).transforms == [8, 4, 0]
   expect Group<Int>.generated_by([], add_hours) fails :no_identity
