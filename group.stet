@@ -30,6 +30,7 @@ pub type Group<T: Key + Copy + Owned> {
   claim every transform in @transforms {
     @compose(@identity, transform) == transform and @compose(transform, @identity) == transform
   }
+  claim every middle in @transforms { associates(@transforms, @compose, middle) }
   claim every transform, _ in @inverses { @transforms.has(transform) }
 
 pub type GroupError<T> =
@@ -225,6 +226,7 @@ internal fn Group.with_inverses(
     compose(identity, transform) == transform and compose(transform, identity) == transform
   }
 
+  proved require every middle in transforms { associates(transforms, compose, middle) }
   claim result.transforms == transforms and result.identity == identity
 
   var inverses = Map<T, T>()
@@ -253,4 +255,18 @@ spec fn are_alike<T: Key + Copy + Owned>(
     and transforms.has(one)
     and transforms.has(other)
     and any second in transforms { compose(one, second) == compose(other, second) }
+}
+
+// With this transformation between any two others, it makes no difference which pair is composed
+// first.
+spec fn associates<T: Key + Copy + Owned>(
+  transforms: [T],
+  compose: fn(T, T) -> T,
+  middle: T,
+) -> Bool {
+  every first in transforms {
+    every last in transforms {
+      compose(compose(first, middle), last) == compose(first, compose(middle, last))
+    }
+  }
 }
