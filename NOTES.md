@@ -4,8 +4,8 @@
 - The spec doesn't say which way "the transformation used" points. A lookup returns the one that
   turns the stored entry into the asker's orientation. `Group.inverse` gives the other.
 - The spec says "a finite set of transformations", but its promises can only hold if the set is
-  closed, with an identity and inverses. So any other set is refused, and `Group.generated_by`
-  completes one on request.
+  closed and associative, with an identity and inverses. So any other set is refused, and
+  `Group.generated_by` completes one on request.
 - The promises also need the user's two actions to agree with the group. Checking that takes time
   that's quadratic in the group's size, so it's a call of its own, `check_laws`, and no part of `put`.
 - A ring's group is for one size of list, since the spec has one set of transformations for a map.

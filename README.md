@@ -61,7 +61,7 @@ For a value with no orientation, such as a score, pass `symmap.unchanged`.
 ## Your own transformations
 
 In `symmap/group`, `Group.of(transforms, compose)` takes the whole set, and refuses one that isn't
-closed, lacks an identity or an inverse, or has two names for one transformation.
+closed or associative, lacks an identity or an inverse, or has two names for one transformation.
 `Group.generated_by(generators, compose)` works out the set for you, up to a `max_size` that's
 10,000 by default. `compose(first, second)` means `first` and then `second`.
 
@@ -74,7 +74,8 @@ composition. The map doesn't check these as it runs, so call `check_laws` in you
 A call that takes a key turns it once for each transformation. With all the rotations and
 reflections of a key made of bytes, that took about 0.4 µs for an 8×8 grid, 1.5 µs for 19×19, 0.5 µs
 for a ring of 16, 50 µs for 1,000 and a second for 100,000. Making a group of your own composes every
-pair, which took 30 ms for 720 transformations and 1.5 s for 5,040.
+pair a few times, and twice more for each generator that it finds in your list. With two generators,
+that took 55 ms for 720 transformations and 2.2 s for 5,040.
 
 ## What's proved
 
@@ -110,8 +111,8 @@ If the two functions obey the laws:
 
 These are proved for groups of Ints.
 
-- Every `Group` is closed, with no duplicates, and its identity and inverses work from both sides.
-  That `compose` is associative is neither proved nor checked, and the map's proofs don't need it.
+- Every `Group` is closed and associative, with no duplicates, and its identity and inverses work
+  from both sides.
 - `Group.of` keeps exactly the transformations that you list. If it refuses them, its reason is
   true, so it never refuses a real group.
 - A group from `generated_by` has all of its generators.

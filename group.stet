@@ -38,6 +38,7 @@ pub type GroupError<T> =
   | not_closed(T, T)
   | no_inverse(T)
   | redundant(T, T)
+  | not_associative(T, T, T)
   | too_large(Int)
 
 GroupError<T: Shown> is Shown {
@@ -47,13 +48,14 @@ GroupError<T: Shown> is Shown {
       :not_closed(first, second) => "{first} and then {second} isn't among the transformations"
       :no_inverse(transform) => "no transformation undoes {transform}"
       :redundant(one, other) => "{one} and {other} are two names for one transformation"
+      :not_associative(first, middle, last) =>
+        "the result of {first}, {middle} and then {last} depends on which two are composed first"
       :too_large(max_size) => "there are more transformations than max_size, which is {max_size}"
     }
   }
 }
 
-// Makes a group of exactly these transformations, after checking every pair of them. It doesn't
-// try every triple for associativity, since no promise of a map depends on that.
+// Makes a group of exactly these transformations, after checking that they are one.
 pub fn Group.of(listed: [T], take compose: fn(T, T) -> T) -> Group<T> fails GroupError<T> {
   claim if succeeds {
     every transform: T { result.transforms.has(transform) == listed.has(transform) }
@@ -77,6 +79,10 @@ pub fn Group.of(listed: [T], take compose: fn(T, T) -> T) -> Group<T> fails Grou
   }
 
   claim if fails :redundant(one, other) { are_alike(listed, compose, one, other) }
+  claim if fails :not_associative(first, middle, last) {
+    breaks_associativity(listed, compose, first, middle, last)
+  }
+
   claim never fails :too_large(_)
 
   // A transformation that's listed twice would be counted twice among a key's forms.
@@ -118,6 +124,7 @@ pub fn Group.of(listed: [T], take compose: fn(T, T) -> T) -> Group<T> fails Grou
   }
 
   check_no_two_alike(transforms, compose)
+  check_associative(transforms, identity, compose)
   Group { transforms, identity, compose, inverses }
 }
 
@@ -153,6 +160,91 @@ fn check_no_two_alike<T: Key + Copy + Owned>(transforms: [T], take compose: fn(T
 
       if first_by_result.put(compose(first, second), first) is some(earlier) {
         fail :redundant(earlier, first)
+      }
+    }
+  }
+}
+
+// A set that isn't closed can seem to be, as when each transformation is named by where it puts one
+// point, and then related keys would be filed apart. Its `compose` gives that away.
+//
+// This is Light's test. If two transformations associate, so does their composition, so only a set
+// of generators has to be tried in the middle. Each of those at least doubles what's settled.
+fn check_associative<T: Key + Copy + Owned>(
+  transforms: [T],
+  identity: T,
+  take compose: fn(T, T) -> T,
+) fails GroupError<T> {
+  proved require transforms.has(identity) and is_identity(transforms, compose, identity)
+  proved require every first in transforms {
+    every second in transforms { transforms.has(compose(first, second)) }
+  }
+
+  claim if succeeds {
+    every middle in transforms { associates(transforms, compose, middle) }
+  }
+
+  claim if fails {
+    fails :not_associative(first, middle, last)
+      and breaks_associativity(transforms, compose, first, middle, last)
+  }
+
+  var generators = List<T>(), settled = Set.of([identity])
+  for at, middle in transforms {
+    invariant every earlier in transforms[..at] { settled.has(earlier) }
+    invariant every known in generators { settled.has(known) }
+    invariant every known in settled {
+      transforms.has(known) and associates(transforms, compose, known)
+    }
+
+    if not settled.add(middle) { continue }
+    check_middle(transforms, compose, middle)
+    generators.push(middle)
+
+    var done = 0
+    while done < settled.size {
+      invariant every earlier in transforms[..at + 1] { settled.has(earlier) }
+      invariant every known in generators { settled.has(known) }
+      invariant every known in settled {
+        transforms.has(known) and associates(transforms, compose, known)
+      }
+
+      decreases transforms.size - done
+
+      proof pigeonhole(settled.keys(), known => known, transforms)
+      for generator in generators {
+        invariant every earlier in transforms[..at + 1] { settled.has(earlier) }
+        invariant every known in generators { settled.has(known) }
+        invariant every known in settled {
+          transforms.has(known) and associates(transforms, compose, known)
+        }
+
+        proof composition_associates(transforms, compose, settled.key_at(done), generator)
+        settled.add(compose(settled.key_at(done), generator))
+      }
+
+      done += 1
+    }
+  }
+}
+
+fn check_middle<T: Key + Copy + Owned>(transforms: [T], take compose: fn(T, T) -> T, middle: T)
+    fails GroupError<T> {
+  claim if succeeds { associates(transforms, compose, middle) }
+  claim if fails {
+    fails :not_associative(first, named, last)
+      and named == middle
+      and transforms.has(first)
+      and transforms.has(last)
+      and compose(compose(first, middle), last) != compose(first, compose(middle, last))
+  }
+
+  tails = transforms.map(last => compose(middle, last))
+  for first in transforms {
+    head = compose(first, middle)
+    for at, last in transforms {
+      if compose(head, last) != compose(first, tails[at]) {
+        fail :not_associative(first, middle, last)
       }
     }
   }
@@ -268,5 +360,47 @@ spec fn associates<T: Key + Copy + Owned>(
     every last in transforms {
       compose(compose(first, middle), last) == compose(first, compose(middle, last))
     }
+  }
+}
+
+spec fn breaks_associativity<T: Key + Copy + Owned>(
+  transforms: [T],
+  compose: fn(T, T) -> T,
+  first: T,
+  middle: T,
+  last: T,
+) -> Bool {
+  transforms.has(first)
+    and transforms.has(middle)
+    and transforms.has(last)
+    and compose(compose(first, middle), last) != compose(first, compose(middle, last))
+}
+
+proof fn composition_associates<T: Key + Copy + Owned>(
+  transforms: [T],
+  compose: fn(T, T) -> T,
+  one: T,
+  other: T,
+) {
+  require every first in transforms {
+    every second in transforms { transforms.has(compose(first, second)) }
+  }
+
+  require transforms.has(one), associates(transforms, compose, one)
+  require transforms.has(other), associates(transforms, compose, other)
+  claim associates(transforms, compose, compose(one, other))
+
+  both = compose(one, other)
+  prove every first in transforms {
+    every last in transforms {
+      compose(compose(first, both), last) == compose(first, compose(both, last))
+    }
+  } by {
+    (head, tail) = (compose(first, one), compose(other, last))
+    prove transforms.has(head) and transforms.has(tail)
+    prove compose(first, both) == compose(head, other)
+    prove compose(compose(head, other), last) == compose(head, tail)
+    prove compose(head, tail) == compose(first, compose(one, tail))
+    prove compose(one, tail) == compose(both, last)
   }
 }

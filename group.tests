@@ -58,8 +58,18 @@ test "two names for one transformation are refused" {
 // and then the other moves all three cards, which neither swap does.
 test "a set that only seems closed, because its compose isn't associative, is refused" {
   rows: List<List<Int>> = [[2, 0, 0], [1, 2, 1], [0, 1, 2]]
-  expect Group<Int>.of([0, 1, 2], look_up(_, _, rows)) fails _
-  expect Group<Int>.generated_by([0, 1], look_up(_, _, rows)) fails _
+  expect Group<Int>.of([0, 1, 2], look_up(_, _, rows)) fails :not_associative(0, 0, 1)
+  expect Group<Int>.generated_by([0, 1], look_up(_, _, rows)) fails :not_associative(0, 0, 1)
+}
+
+// The units are the cards' shuffles, and the tens are halves of a turn, which do form a group.
+fn shuffle_and_turn(first: Int, second: Int) -> Int {
+  [[2, 0, 0], [1, 2, 1], [0, 1, 2]][first % 10][second % 10] + (first / 10 + second / 10) % 2 * 10
+}
+
+test "a compose that isn't associative is refused, though the list begins with a real group" {
+  expect Group<Int>.of([2, 12], shuffle_and_turn) succeeds
+  expect Group<Int>.of([2, 12, 10, 11, 0, 1], shuffle_and_turn) fails :not_associative(10, 10, 11)
 }
 
 test "generators are completed to a group" {
@@ -105,6 +115,8 @@ test "a refusal says what's wrong" {
   expect "{GroupError<Int>.not_closed(3, 4)}" == "3 and then 4 isn't among the transformations"
   expect "{GroupError<Int>.no_inverse(3)}" == "no transformation undoes 3"
   expect "{GroupError<Int>.redundant(6, -6)}" == "6 and -6 are two names for one transformation"
+  expect "{GroupError<Int>.not_associative(1, 2, 3)}"
+    == "the result of 1, 2 and then 3 depends on which two are composed first"
   expect "{GroupError<Int>.too_large(9)}"
     == "there are more transformations than max_size, which is 9"
 }
