@@ -106,6 +106,8 @@ If the two functions obey the laws:
   number of distinct forms that your key has.
 
 `check_laws` is proved to pass exactly when the laws hold for the key and value that it's given.
+They then hold for every form of those two, which is all that the rules above ask of a key and its
+value. It says nothing about an unrelated key, or another value.
 
 ### Groups
 

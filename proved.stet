@@ -43,6 +43,12 @@ pub spec fn is_lawful(map: AnyMap, key: Int, value: Int) -> Bool {
     }
 }
 
+// `check_laws` tries one form of a key and its value, and that's enough for all the others.
+pub proof fn one_form_is_enough(map: AnyMap, key: Int, value: Int) {
+  require map.key_obeys_laws(key), map.value_obeys_laws(key, value)
+  claim is_lawful(map, key, value)
+}
+
 // After a write, reading with a turned key gives the value turned in the same way.
 pub fn put_then_get_turned(edit map: AnyMap, key: Int, value: Int, transform: Int) -> Int? {
   proved require map.group.transforms.has(transform) and is_lawful(map, key, value)
