@@ -139,8 +139,9 @@ position or second transformation that doesn't fit its ring, and `Group.inverse`
 that isn't in the group.
 
 No proof joins the map's rules to the ready-made actions. Instead, the tests compare maps of grids
-and rings, with Sets as their values, with a model that stores every orientation. If your own values
-can be equal without being identical, as Sets can, your `turn_value` has to keep equal values equal.
+and rings, with Sets as their values, with a model that stores every orientation. They also fill
+maps with every small board and necklace, and check the known counts. If your own values can be
+equal without being identical, as Sets can, your `turn_value` has to keep equal values equal.
 Nothing checks that.
 
 The rest is only tested: which transformations each grid group has and in what order, how grids and

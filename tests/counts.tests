@@ -1,0 +1,54 @@
+// Fills maps with every black and white key of a size, and compares the number of entries with what
+// Burnside's lemma gives. These keys are larger than the model's, and there are thousands of them.
+
+import symmap { SymMap }
+import symmap/grid { Grid }
+import symmap/group { Group }
+import symmap/ring
+
+// Each key is its own value, so whichever form was written last, a key has to read back as itself.
+fn count_entries<T: Key + Copy + Owned, K: Key + Ordered + Copy + Owned>(
+  symmetries: Group<T>,
+  take turn_key: fn(T, K) -> K,
+  take turn_value: fn(T, K, K) -> K,
+  keys: [K],
+) -> Int {
+  var map = SymMap.new(symmetries, turn_key, turn_value), forms = 0
+  for key in keys { expect map.put(key, key) succeeds }
+  for key in keys { expect map.get(key)?.value == key }
+  map.each((key, _) => forms += map.get(key)?.form_count else panic("it was just visited"))
+  expect forms == keys.size
+  map.size()
+}
+
+fn patterns(size: Size) -> List<List<Int>> {
+  List.filled_by(1 << size, bits => List.filled_by(size, at => (bits >> at) & 1))
+}
+
+fn count_boards(symmetries: Group<grid.Transform>, height: Size, width: Size) -> Int {
+  boards = patterns(height * width).map(pattern => {
+    var board = Grid.filled(height, width, 0)
+    for at, cell in board.cells() { board.at(cell) = pattern[at] }
+    board
+  })
+
+  count_entries(symmetries, grid.turn, grid.turn_overlay, boards)
+}
+
+fn count_rings(symmetries: Group<ring.Transform>) -> Int {
+  count_entries(symmetries, ring.turn, ring.turn_overlay, patterns(symmetries.identity.size))
+}
+
+test "a map of every board has the known number of entries" {
+  expect count_boards(grid.rotations_and_reflections(), 3, 3) == 102
+  expect count_boards(grid.rotations(), 3, 3) == 140
+  expect count_boards(grid.flips(), 3, 4) == 1120
+  expect count_boards(grid.mirror(), 3, 4) == 2080
+  expect count_boards(grid.rotations_and_reflections(), 4, 4) == 8548
+}
+
+test "a map of every necklace or bracelet has the known number of entries" {
+  expect count_rings(ring.rotations(12)) == 352
+  expect count_rings(ring.rotations_and_reflections(12)) == 224
+  expect count_rings(ring.rotations_and_reflections(13)) == 380
+}
