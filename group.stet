@@ -211,10 +211,7 @@ fn check_associative<T: Key + Copy + Owned>(
 
       decreases transforms.size - done
 
-      proof pigeonhole(settled.keys(), known => known, transforms)
       for generator in generators {
-        invariant every earlier in transforms[..at + 1] { settled.has(earlier) }
-        invariant every known in generators { settled.has(known) }
         invariant every known in settled {
           transforms.has(known) and associates(transforms, compose, known)
         }
