@@ -11,6 +11,12 @@
 - A ring's group is for one size of list, since the spec has one set of transformations for a map.
   A list of another size, or a position off the ring, is the caller's mistake, and panics as a bad
   index does. Should one map hold rings of several sizes?
+- "Smallest" is by Stet's `<`, which variants and optionals lack, so a board of them can't be a key.
+  Should a map take an order from its user?
+- "Exactly the value just written" is judged by `==`. So a value that holds a NaN is refused, though
+  it lacks no symmetry, and a `turn_value` such as `0.0 - x` can give back 0.0 for -0.0. One that
+  rounds, such as `1.0 - p`, can have a value refused for one form of a key and taken for another.
+  Should an entry also keep its value as it was written, so that such floats read back exactly?
 
 ## Rules that must always hold
 1. Keys that are related by a transformation share one entry, and unrelated keys never do.
@@ -33,6 +39,8 @@
   lying flat, if its group can lay it flat. Cells are ordered by row, and then by column.
 - A ring's transformation is shown as `rotate(n)` or `reverse_and_rotate(n)`.
 - A write replaces the entry for every form of its key.
+- `each` visits entries in the order that they were added, except that removing one moves the last
+  into its place.
 - Values are compared by `==`. One that wouldn't read back equal is refused, and so is any NaN.
 - A grid may have no rows or no columns. A cell that's a value may lie outside its grid, and
   turning it panics only if its new row or column doesn't fit an Int.

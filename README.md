@@ -41,7 +41,8 @@ tic-tac-toe in 765 entries, and shows a ring and a group of its own. Build it wi
 
 `put` fails with `:lacks_symmetry(transform)` if a transformation leaves the key alone but changes
 the value. "The top left corner" of an empty board is such a value, since it could be any corner.
-Store the set of all four instead. It fails with `:not_reversible` if the value wouldn't read back.
+Store the set of all four instead. It fails with `:not_reversible` if the value wouldn't read back
+equal, as when it holds a NaN, or your `turn_value` does arithmetic that rounds, such as `1.0 - p`.
 The failure's type includes the transformation's, so a function that writes to both a map of grids
 and a map of rings has to catch one of them.
 
@@ -57,6 +58,9 @@ and a map of rings has to catch one of them.
 | for a second grid or list | `turn_overlay` | `turn_overlay` |
 
 For a value with no orientation, such as a score, pass `symmap.unchanged`.
+
+A key's items have to be Ordered, and Stet's variants and optionals aren't. So for a board of your
+own `type Stone = empty | black | white`, fill the grid with `Int(stone)`.
 
 ## Your own transformations
 
@@ -144,8 +148,9 @@ maps with every small board and necklace, and check the known counts. If your ow
 equal without being identical, as Sets can, your `turn_value` has to keep equal values equal.
 Nothing checks that.
 
-The rest is only tested: which transformations each grid group has and in what order, how grids and
-cells are ordered, building grids and listing their rows and cells, that `generated_by` finds the
-smallest group and in what order, its `max_size`, that `Group.of` keeps your order, that a new map
-is empty, `each`, what `:not_reversible` and a broken law name, and the text of each failure and of
-a ring's transformations.
+The rest is only tested: which transformations each grid group has and in what order, that each
+ready-made group uses the `compose` that the laws are proved for, how grids and cells are ordered,
+building grids and listing their rows and cells, that `generated_by` finds the smallest group and in
+what order, its `max_size`, that `Group.of` keeps your order and your `compose`, that a new map is
+empty and keeps your group and functions, `each`, what `:not_reversible` and a broken law name, and
+the text of each failure and of a ring's transformations.
