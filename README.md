@@ -134,7 +134,6 @@ These are proved for grids and lists of Ints, of any size.
   overlay turns as a key does.
 - A ring's group lists every rotation and then, if it has them, every reflection, by their steps.
 - Writing one cell of a grid changes no other.
-- The work of turning a grid is at most proportional to its number of cells, whatever its shape.
 
 ### What's only checked or tested
 
@@ -150,7 +149,8 @@ Nothing checks that.
 
 The rest is only tested: which transformations each grid group has and in what order, that each
 ready-made group uses the `compose` that the laws are proved for, how grids and cells are ordered,
-building grids and listing their rows and cells, that `generated_by` finds the smallest group and in
-what order, its `max_size`, that `Group.of` keeps your order and your `compose`, that a new map is
-empty and keeps your group and functions, `each`, what `:not_reversible` and a broken law name, and
-the text of each failure and of a ring's transformations.
+building grids and listing their rows and cells, that a grid with no cells turns at once, that
+`generated_by` finds the smallest group and in what order, its `max_size`, that `Group.of` keeps
+your order and your `compose`, that a new map is empty and keeps your group and functions, `each`,
+what `:not_reversible` and a broken law name, and the text of each failure and of a ring's
+transformations.

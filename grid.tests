@@ -76,8 +76,9 @@ test "a grid with no cells still has a height and a width" {
 test "a grid with no cells turns at once, however long its other side is" {
   long = 1_000_000_000_000_000
   (wide, tall) = (Grid.filled(0, long, 0), Grid.filled(long, 0, 0))
-  expect turn(:rotate_90, wide) == tall
-  expect turn(:flip_top_bottom, tall) == tall
+  transform = each(Transform.all)
+  expect (turn(transform, wide), turn(transform, tall))
+    == if transform.swaps_axes { (tall, wide) } else { (wide, tall) }
 }
 
 test "rows of different lengths are refused" {

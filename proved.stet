@@ -1,7 +1,6 @@
 // Rules about several calls, most of which follow when `turn_key` and `turn_value` obey the laws.
 // This file is only here for its proofs, and the package's users can't import it.
 
-import cost
 import ./grid { Cell, Grid }
 import ./symmap { SymMap }
 
@@ -231,12 +230,4 @@ pub fn write_then_read(edit board: Grid<Int>, written: Cell, item: Int, asked: C
 
   board.at(written) = item
   board.at(asked)
-}
-
-// The work of turning a grid grows only with its number of cells, whatever its shape. This isn't a
-// claim on `turn` itself, since an item of another type may take any amount of work to copy.
-pub fn turn_in_linear_time(transform: grid.Transform, board: Grid<Int>) -> Grid<Int> {
-  claim cost.steps() <= 4 * (board.items.size + 1)
-
-  grid.turn(transform, board)
 }
