@@ -201,16 +201,15 @@ fn check_associative<T: Key + Copy + Owned>(
     check_middle(transforms, compose, middle)
     generators.push(middle)
 
-    var done = 0
-    while done < settled.size {
+    // Settles all that the generators so far can be combined into.
+    for done in 0..transforms.size {
       invariant every earlier in transforms[..at + 1] { settled.has(earlier) }
       invariant every known in generators { settled.has(known) }
       invariant every known in settled {
         transforms.has(known) and associates(transforms, compose, known)
       }
 
-      decreases transforms.size - done
-
+      if done >= settled.size { break }
       for generator in generators {
         invariant every known in settled {
           transforms.has(known) and associates(transforms, compose, known)
@@ -219,8 +218,6 @@ fn check_associative<T: Key + Copy + Owned>(
         proof composition_associates(transforms, compose, settled.key_at(done), generator)
         settled.add(compose(settled.key_at(done), generator))
       }
-
-      done += 1
     }
   }
 }
