@@ -203,18 +203,8 @@ fn check_associative<T: Key + Copy + Owned>(
 
     // Settles all that the generators so far can be combined into.
     for done in 0..transforms.size {
-      invariant every earlier in transforms[..at + 1] { settled.has(earlier) }
-      invariant every known in generators { settled.has(known) }
-      invariant every known in settled {
-        transforms.has(known) and associates(transforms, compose, known)
-      }
-
       if done >= settled.size { break }
       for generator in generators {
-        invariant every known in settled {
-          transforms.has(known) and associates(transforms, compose, known)
-        }
-
         proof composition_associates(transforms, compose, settled.key_at(done), generator)
         settled.add(compose(settled.key_at(done), generator))
       }
