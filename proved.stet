@@ -123,6 +123,65 @@ pub fn put_lawful(edit map: AnyMap, key: Int, value: Int) {
   map.put(key, value)
 }
 
+// The next three rules ask nothing of `turn_value`. Their values are floats, since those can be
+// equal without being identical, or not equal to themselves.
+pub type FloatMap = SymMap<Int, Int, F64>
+
+// Reading or removing with the key that was written gives the very value that was written.
+pub fn put_then_read_back(edit map: FloatMap, key: Int, value: F64) -> (F64?, F64?) {
+  claim if succeeds {
+    identical(result.0, some(value)) and identical(result.1, some(value))
+  }
+
+  map.put(key, value)
+  got = map.get(key)?.value
+  (got, map.remove(key))
+}
+
+// Reading with another form of the key gives the written value turned once, by a transformation
+// that leads to that form. If the key has no symmetry, there's only one.
+pub fn put_then_get_other_form(edit map: FloatMap, key: Int, value: F64, transform: Int) -> F64? {
+  spec form = (old map).turn_key(transform, key)
+
+  proved require map.group.transforms.has(transform) and form != key
+  proved require map.key_obeys_laws(key) and map.key_obeys_laws(form)
+  claim if succeeds {
+    any way in map.group.transforms {
+      map.turn_key(way, key) == form and identical(result, some(map.turn_value(way, key, value)))
+    }
+  }
+
+  claim if succeeds and has_no_symmetry(map, key) {
+    identical(result, some(map.turn_value(transform, key, value)))
+  }
+
+  map.put(key, value)
+  map.get(map.turn_key(transform, key))?.value
+}
+
+pub spec fn has_no_symmetry(map: FloatMap, key: Int) -> Bool {
+  every transform in map.group.transforms {
+    transform == map.group.identity or map.turn_key(transform, key) != key
+  }
+}
+
+// A value is refused exactly when it's a NaN or lacks a symmetry of its key.
+pub fn put_any_value(edit map: FloatMap, key: Int, value: F64) {
+  proved require map.key_obeys_laws(key)
+  claim fails
+    == (value.is_nan() or any transform in map.group.transforms {
+      map.turn_key(transform, key) == key and map.turn_value(transform, key, value) != value
+    })
+
+  claim if fails :lacks_symmetry(named) {
+    map.group.transforms.has(named)
+      and map.turn_key(named, key) == key
+      and map.turn_value(named, key, value) != value
+  }
+
+  map.put(key, value)
+}
+
 // A lookup's count is the number of distinct forms that its key has.
 pub proof fn form_count_is_exact(map: AnyMap, key: Int, forms: List<Int>) {
   require are_forms_of(map, key, forms),
