@@ -5,10 +5,15 @@ import ./grid { Cell, Grid }
 import ./symmap { SymMap }
 
 // The types are fixed, but the group and the two functions can be any at all.
-pub type AnyMap = SymMap<Int, Int, Int>
+pub type MapOf<V: Equal + Copy + Owned> = SymMap<Int, Int, V>
+pub type AnyMap = MapOf<Int>
 
 // Two keys share an entry exactly when some transformation turns one into the other.
-pub proof fn related_keys_share_an_entry(map: AnyMap, one: Int, other: Int) {
+pub proof fn related_keys_share_an_entry<V: Equal + Copy + Owned>(
+  map: MapOf<V>,
+  one: Int,
+  other: Int,
+) {
   require map.key_obeys_laws(one), map.key_obeys_laws(other)
   claim (map.canonical(one).key == map.canonical(other).key)
     == any transform in map.group.transforms { map.turn_key(transform, one) == other }
@@ -27,6 +32,27 @@ pub proof fn related_keys_share_an_entry(map: AnyMap, one: Int, other: Int) {
   if map.canonical(one).key == map.canonical(other).key {
     prove map.turn_key(map.group.compose(from_one, map.group.inverse(from_other)), one) == other
   }
+}
+
+// Goes from a key to its smallest form, and back out to another form.
+spec fn direct_way<V: Equal + Copy + Owned>(map: MapOf<V>, key: Int, form: Int) -> Int {
+  back = map.group.inverse(map.canonical(form).reached_by[0])
+  map.group.compose(map.canonical(key).reached_by[0], back)
+}
+
+// A lookup with a turned key finds the entry, the key that was written and a way from that to its
+// own.
+proof fn lookup_retraces_write<V: Equal + Copy + Owned>(map: MapOf<V>, key: Int, transform: Int) {
+  spec form = map.turn_key(transform, key)
+  spec home = map.canonical(key)
+
+  require map.group.transforms.has(transform), map.key_obeys_laws(key), map.key_obeys_laws(form)
+
+  claim map.canonical(form).key == home.key
+  claim map.turn_key(map.group.inverse(home.reached_by[0]), home.key) == key
+  claim map.turn_key(direct_way(map, key, form), key) == form
+
+  related_keys_share_an_entry(map, key, form)
 }
 
 // The laws hold for this key and value, however they're turned.
@@ -48,6 +74,54 @@ pub proof fn one_form_is_enough(map: AnyMap, key: Int, value: Int) {
   claim is_lawful(map, key, value)
 }
 
+spec fn has_symmetries<V: Equal + Copy + Owned>(map: MapOf<V>, key: Int, value: V) -> Bool {
+  every transform in map.group.transforms {
+    if map.turn_key(transform, key) == key { map.turn_value(transform, key, value) == value }
+  }
+}
+
+// `put` tries each way to the smallest form, followed by the first way back. Those are exactly the
+// key's symmetries.
+proof fn put_tries_each_symmetry<V: Equal + Copy + Owned>(map: MapOf<V>, key: Int, value: V) {
+  spec ways = map.canonical(key).reached_by
+  spec back = map.group.inverse(ways[0])
+
+  require map.key_obeys_laws(key)
+
+  claim every way in ways {
+    map.group.transforms.has(map.group.compose(way, back))
+      and map.turn_key(map.group.compose(way, back), key) == key
+  }
+
+  claim has_symmetries(map, key, value) == every way in ways {
+    map.turn_value(map.group.compose(way, back), key, value) == value
+  }
+
+  prove every symmetry in map.group.transforms {
+    if map.turn_key(symmetry, key) == key {
+      any way in ways { map.group.compose(way, back) == symmetry }
+    }
+  } by {
+    around = map.group.compose(symmetry, ways[0])
+    prove map.group.transforms.has(ways[0]) and map.group.transforms.has(around)
+    prove map.turn_key(around, key) == map.canonical(key).key
+    prove ways.has(around)
+    prove map.group.compose(around, back) == symmetry
+  }
+}
+
+// Two ways to one form differ by a symmetry of the key, so they agree on a value that has it.
+proof fn ways_agree(map: AnyMap, key: Int, value: Int, one: Int, other: Int) {
+  require map.key_obeys_laws(key), map.value_obeys_laws(key, value), has_symmetries(map, key, value)
+  require map.group.transforms.has(one), map.group.transforms.has(other)
+  require map.turn_key(one, key) == map.turn_key(other, key)
+  claim map.turn_value(one, key, value) == map.turn_value(other, key, value)
+
+  symmetry = map.group.compose(one, map.group.inverse(other))
+  prove map.turn_key(symmetry, key) == key
+  prove map.group.compose(symmetry, other) == one
+}
+
 // After a write, reading with a turned key gives the value turned in the same way.
 pub fn put_then_get_turned(edit map: AnyMap, key: Int, value: Int, transform: Int) -> Int? {
   proved require map.group.transforms.has(transform) and is_lawful(map, key, value)
@@ -56,14 +130,37 @@ pub fn put_then_get_turned(edit map: AnyMap, key: Int, value: Int, transform: In
   map.put(key, value)
   turned = map.turn_key(transform, key)
   proof {
-    prove map.key_obeys_laws(key) and map.key_obeys_laws(turned)
-    related_keys_share_an_entry(map, key, turned)
-    there = map.canonical(turned).reached_by[0]
-    prove map.canonical(key).key == map.canonical(turned).key
-    prove map.canonical(key).reached_by.has(map.group.compose(transform, there))
+    put_tries_each_symmetry(map, key, value)
+    lookup_retraces_write(map, key, transform)
+    ways_agree(map, key, value, direct_way(map, key, turned), transform)
   }
 
   map.get(turned)?.value
+}
+
+// After a write, a lookup's transformation turns the smallest form's value into the one that it
+// gives.
+pub fn put_then_get_smallest(edit map: AnyMap, key: Int, value: Int, transform: Int) -> Int? {
+  spec smallest = (old map).canonical(key).key
+
+  proved require map.group.transforms.has(transform) and is_lawful(map, key, value)
+  claim if succeeds {
+    result is some(stored)
+      and map.get(map.turn_key(transform, key)) is some(found)
+      and found.value == map.turn_value(found.transform, smallest, stored)
+  }
+
+  map.put(key, value)
+  proof {
+    there = map.canonical(key).reached_by[0]
+    put_tries_each_symmetry(map, key, value)
+    lookup_retraces_write(map, key, there)
+    lookup_retraces_write(map, key, transform)
+    ways_agree(map, key, value, direct_way(map, key, smallest), there)
+    ways_agree(map, key, value, direct_way(map, key, map.turn_key(transform, key)), transform)
+  }
+
+  map.get(map.canonical(key).key)?.value
 }
 
 // A write never changes what's read with an unrelated key.
@@ -91,41 +188,13 @@ pub fn put_lawful(edit map: AnyMap, key: Int, value: Int) {
       and map.turn_value(named, key, value) != value
   }
 
-  proof {
-    home = map.canonical(key)
-    there = home.reached_by[0]
-    back = map.group.inverse(there)
-
-    // The value reads back, so the refusal can't be :not_reversible.
-    prove map.turn_value(back, home.key, map.turn_value(there, key, value)) == value
-
-    prove every transform in map.group.transforms {
-      if map.turn_key(transform, key) == key {
-        home.reached_by.has(map.group.compose(transform, there))
-          and map.turn_value(
-            back,
-            home.key,
-            map.turn_value(map.group.compose(transform, there), key, value),
-          ) == map.turn_value(transform, key, value)
-      }
-    }
-
-    prove every other in home.reached_by {
-      map.turn_key(map.group.compose(other, back), key) == key
-        and map.turn_value(
-          map.group.inverse(back),
-          key,
-          map.turn_value(map.group.compose(other, back), key, value),
-        ) == map.turn_value(other, key, value)
-    }
-  }
-
+  proof put_tries_each_symmetry(map, key, value)
   map.put(key, value)
 }
 
 // The next three rules ask nothing of `turn_value`. Their values are floats, since those can be
 // equal without being identical, or not equal to themselves.
-pub type FloatMap = SymMap<Int, Int, F64>
+pub type FloatMap = MapOf<F64>
 
 // Reading or removing with the key that was written gives the very value that was written.
 pub fn put_then_read_back(edit map: FloatMap, key: Int, value: F64) -> (F64?, F64?) {
@@ -156,6 +225,13 @@ pub fn put_then_get_other_form(edit map: FloatMap, key: Int, value: F64, transfo
   }
 
   map.put(key, value)
+  proof {
+    lookup_retraces_write(map, key, transform)
+    direct = direct_way(map, key, form)
+    prove map.group.transforms.has(direct)
+    prove map.turn_key(map.group.compose(direct, map.group.inverse(transform)), key) == key
+  }
+
   map.get(map.turn_key(transform, key))?.value
 }
 
@@ -173,12 +249,14 @@ pub fn put_any_value(edit map: FloatMap, key: Int, value: F64) {
       map.turn_key(transform, key) == key and map.turn_value(transform, key, value) != value
     })
 
+  claim (fails :not_equal_to_itself) == value.is_nan()
   claim if fails :lacks_symmetry(named) {
     map.group.transforms.has(named)
       and map.turn_key(named, key) == key
       and map.turn_value(named, key, value) != value
   }
 
+  proof put_tries_each_symmetry(map, key, value)
   map.put(key, value)
 }
 

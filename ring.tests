@@ -1,5 +1,6 @@
 import sim
 import tasks
+import ./symmap { SymMap }
 
 fn numbered(size: Size) -> List<Int> { List.filled_by(size, at => at) }
 
@@ -88,6 +89,15 @@ test "a position isn't turned as if its list were shorter" {
   expect tasks.isolated(
     () => turn_position(Transform { size: 3, steps: 1 }, numbered(5), 2)
   ) fails tasks.StopReport(_)
+}
+
+test "writing a position that's off the ring panics, with any form of the list" {
+  beads: List<Int> = each([1, 2, 3], [3, 1, 2])
+  sim.allow_panics(1)
+  expect tasks.isolated(() => {
+    var map = SymMap<Transform, List<Int>, Int>.new(rotations(3), turn, turn_position)
+    map.put(beads, 3)
+  }) fails tasks.StopReport(_)
 }
 
 fn answers(action: concurrent fn()) -> Bool {

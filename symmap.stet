@@ -10,15 +10,25 @@ pub type SymMap<T: Key + Copy + Owned, K: Key + Ordered + Copy + Owned, V: Equal
   pub readonly group: Group<T>,
   pub readonly turn_key: fn(T, K) -> K,
   pub readonly turn_value: fn(T, K, V) -> V,
-  // Each key is in its smallest form, and its value is turned to match.
-  filed: Map<K, V>,
+  // Each key is in its smallest form.
+  filed: Map<K, Entry<V>>,
+}
+  claim every _, entry in @filed { entry.way_at < @group.transforms.size }
+
+// A value is kept as it was written, since turning it there and back might round it.
+data Entry<V> {
+  value: V,
+  // Where the group lists a transformation that turns the written key into its smallest form. This
+  // is an index because a transformation, such as a shuffle, can be as large as a key.
+  way_at: Size,
 }
 
 // The answer to a lookup.
 pub data Found<T, V> {
   // The stored value, in the orientation of the key that was asked for.
   value: V,
-  // Turns the stored key into the one that was asked for, and the stored value into `value`.
+  // Turns the stored key into the one that was asked for, and the stored value into `value`,
+  // apart from any rounding.
   transform: T,
   // How many distinct forms the key has, counting itself.
   form_count: Int,
@@ -36,14 +46,14 @@ pub data Canonical<T, K> {
 pub type PutError<T> =
   // This transformation leaves the key as it is, but changes the value.
   | lacks_symmetry(T)
-  // The value isn't equal to itself after it's turned by this transformation and back again.
-  | not_reversible(T)
+  // The value holds something like a NaN, so there's no telling which symmetries it has.
+  | not_equal_to_itself
 
 PutError<T: Shown> is Shown {
   fn text(self) -> Text {
     match self {
       :lacks_symmetry(transform) => "{transform} leaves the key as it is, but changes the value"
-      :not_reversible(transform) => "the value isn't the same after {transform} is done and undone"
+      :not_equal_to_itself => "the value isn't equal to itself, so its symmetry can't be judged"
     }
   }
 }
@@ -140,7 +150,8 @@ pub fn SymMap.canonical(self, key: K) -> Canonical<T, K> {
 // Stores a value that's in the same orientation as `key`, in place of any that was stored for a
 // form of that key. A refusal leaves the map as it was.
 pub fn SymMap.put(edit self, key: K, value: V) fails PutError<T> {
-  claim if succeeds { @get(key) is some(found) and found.value == value }
+  claim if succeeds { @get(key) is some(found) and identical(found.value, value) }
+  claim (fails :not_equal_to_itself) == (value != value)
   claim if fails { identical(self, old self) }
   claim if succeeds {
     @size() == (old self).size() + if (old self).has(key) { 0 } else { 1 }
@@ -152,39 +163,24 @@ pub fn SymMap.put(edit self, key: K, value: V) fails PutError<T> {
     other == (old self).canonical(key).key or identical(@filed.get(other), (old @filed).get(other))
   }
 
-  // Every way of turning the key into its smallest form turns the value into the stored one.
-  claim if succeeds {
-    every transform in @canonical(key).reached_by {
-      @filed.get(@canonical(key).key) == @turn_value(transform, key, value)
-    }
-  }
-
   home = @canonical(key)
-  there = home.reached_by[0]
-  back = @group.inverse(there)
-  stored = @turn_value(there, key, value)
-  if @turn_value(back, home.key, stored) != value { fail :not_reversible(there) }
+  if value != value { fail :not_equal_to_itself }
 
-  // Two ways to the smallest form differ by a symmetry of the key, so they have to agree.
-  for other in home.reached_by[1..] {
-    if @turn_value(other, key, value) != stored {
-      fail :lacks_symmetry(@group.compose(other, back))
-    }
+  // Going to the smallest form by each way, and back by the first, gives each of the key's
+  // symmetries. The identity is tried too, so a value that `turn_value` can't take panics here.
+  back = @group.inverse(home.reached_by[0])
+  for way in home.reached_by {
+    symmetry = @group.compose(way, back)
+    if @turn_value(symmetry, key, value) != value { fail :lacks_symmetry(symmetry) }
   }
 
-  @filed.put(home.key, stored)
+  way_at = @group.transforms.find(home.reached_by[0]) else panic("each way is in the group")
+  @filed.put(home.key, Entry { value, way_at })
 }
 
 // Finds the entry for any form of this key, and turns its value to match.
 pub fn SymMap.get(self, key: K) -> Found<T, V>? {
   claim (result is not none) == @filed.has(@canonical(key).key)
-  claim if result is some(found) {
-    identical(
-      found.value,
-      @turn_value(found.transform, @canonical(key).key, @filed[@canonical(key).key]),
-    )
-  }
-
   claim if result is some(found) and @key_obeys_laws(key) {
     @turn_key(found.transform, @canonical(key).key) == key
   }
@@ -196,10 +192,10 @@ pub fn SymMap.get(self, key: K) -> Found<T, V>? {
   }
 
   home = @canonical(key)
-  stored = try @filed.get(home.key)
+  entry = try @filed.get(home.key)
   back = @group.inverse(home.reached_by[0])
   Found {
-    value: @turn_value(back, home.key, stored),
+    value: @value_for(entry, home.key, back, key),
     transform: back,
     // Each form is reached by as many transformations as the smallest one is.
     form_count: @group.transforms.size / home.reached_by.size,
@@ -222,14 +218,29 @@ pub fn SymMap.remove(edit self, key: K) -> ignorable V? {
   }
 
   home = @canonical(key)
-  stored = try @filed.swap_remove(home.key)
-  @turn_value(@group.inverse(home.reached_by[0]), home.key, stored)
+  entry = try @filed.swap_remove(home.key)
+  @value_for(entry, home.key, @group.inverse(home.reached_by[0]), key)
 }
 
 // Visits each entry once, with its key in its smallest form and its value turned to match. It stops
 // at the first call that fails.
 pub fn SymMap.each<T, K, V, E>(self, visit: fn(K, V) fails E) fails E {
-  for key, value in @filed { visit(key, value) }
+  for key, entry in @filed { visit(key, @value_for(entry, key, @group.identity, key)) }
+}
+
+// Returns an entry's value for `asked`, which is what `transform` turns its `smallest` key into.
+// That's the written value itself, or that value turned once.
+fn SymMap.value_for(self, entry: Entry<V>, smallest: K, transform: T, asked: K) -> V {
+  there = @group.transforms[entry.way_at]
+  direct = @group.compose(there, transform)
+  if direct == @group.identity { return entry.value }
+
+  // `turn_value` needs the written key, which has to be rebuilt unless it was the smallest form.
+  if there == @group.identity { return @turn_value(direct, smallest, entry.value) }
+  written = @turn_key(@group.inverse(there), smallest)
+
+  // Even a symmetry that the value has could change its bits, as from -0.0 to 0.0.
+  if written == asked { entry.value } else { @turn_value(direct, written, entry.value) }
 }
 
 // Checks on one key and value that the identity changes neither, and that doing two transformations

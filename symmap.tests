@@ -68,13 +68,20 @@ fn halve(is_backward: Bool, _word: Text, n: Int) -> Int {
   if is_backward { n / 2 } else { n }
 }
 
-test "a value that wouldn't read back is refused" {
+test "a value reads back even if its turning can't be undone" {
   var halves = SymMap.new(directions(), turn_word, halve)
-  expect halves.put("stop", 5) fails :not_reversible(true)
-  expect halves.size() == 0
+  halves.put("stop", 5)
+  expect halves.get("stop")?.value == 5 and halves.get("pots")?.value == 2
+}
 
+test "a value that holds a NaN is refused with any key" {
+  word = each("pots", "stop", "noon")
   var scores = SymMap<Bool, Text, F64>.new(directions(), turn_word, unchanged)
-  expect scores.put("pots", 0.0 / 0.0) fails :not_reversible(false)
+  expect scores.put(word, 0.0 / 0.0) fails :not_equal_to_itself
+
+  var lists = SymMap<Bool, Text, List<F64>>.new(directions(), turn_word, unchanged)
+  expect lists.put(word, [1.0, 0.0 / 0.0]) fails :not_equal_to_itself
+  expect scores.size() == 0 and lists.size() == 0
 }
 
 data Stopped { word: Text }
@@ -107,10 +114,15 @@ test "check_laws finds each way to disagree with the group" {
     .check_laws("stop", 1) fails :value_composes_wrongly(true, true)
 }
 
+test "the identity is a symmetry of every key" {
+  var map = SymMap.new(directions(), turn_word, forget)
+  expect map.put(each("pots", "stop"), 1) fails :lacks_symmetry(false)
+}
+
 test "a refusal and a broken law say what's wrong" {
   expect "{PutError<Int>.lacks_symmetry(3)}" == "3 leaves the key as it is, but changes the value"
-  expect "{PutError<Int>.not_reversible(3)}"
-    == "the value isn't the same after 3 is done and undone"
+  expect "{PutError<Int>.not_equal_to_itself}"
+    == "the value isn't equal to itself, so its symmetry can't be judged"
   expect "{BrokenLaw<Int>.identity_changes_key}" == "the identity changes the key"
   expect "{BrokenLaw<Int>.identity_changes_value}" == "the identity changes the value"
   expect "{BrokenLaw<Int>.key_composes_wrongly(1, 2)}" == "turn_key disagrees with compose(1, 2)"
@@ -133,7 +145,6 @@ test "a failure names its transformations in the order that they were done" {
   expect SymMap<Int, Int, Int>.new(thirds(), stick, unchanged)
     .check_laws(0, 0) fails :key_composes_wrongly(1, 2)
 
-  var map = SymMap.new(thirds(), add_thirds, stick_value)
+  map = SymMap.new(thirds(), add_thirds, stick_value)
   expect map.check_laws(0, 0) fails :value_composes_wrongly(1, 2)
-  expect map.put(2, 0) fails :not_reversible(1)
 }

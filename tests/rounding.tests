@@ -54,6 +54,14 @@ test "the form that was written last is the one that reads back exactly" {
   expect chances.get(-5)?.value == 0.9 and chances.get(5)?.value == 0.09999999999999998
 }
 
+test "a NaN is refused, and the chance that was there is removed as it was written" {
+  var chances = shares_of(1.0)
+  chances.put(5, 0.1)
+  expect chances.put(-5, 0.0 / 0.0) fails :not_equal_to_itself
+  expect chances.remove(5) == 0.1
+  expect chances.size() == 0
+}
+
 test "a level game takes only an even chance" {
   var chances = shares_of(1.0)
   expect chances.put(0, 0.1) fails :lacks_symmetry(:swap)
@@ -65,6 +73,15 @@ test "a negative zero keeps its sign" {
   var scores = shares_of(0.0)
   scores.put(5, -0.0)
   expect scores.get(5) is some(found) and found.value.bits() == (-0.0).bits()
+}
+
+test "a negative zero keeps its sign for a symmetric key, whatever the group's order" {
+  order: List<Players> = each([:keep, :swap], [:swap, :keep])
+  var scores = SymMap.new(Group<Players>.of(order, combine), turn_lead, turn_share(_, _, _, 0.0))
+  scores.put(0, -0.0)
+  expect entries(scores).map(((_, score)) => score.bits()) == [(-0.0).bits()]
+  expect scores.get(0) is some(found) and found.value.bits() == (-0.0).bits()
+  expect scores.remove(0) is some(removed) and removed.bits() == (-0.0).bits()
 }
 
 // x is measured from a tile's left, and y from its top.
