@@ -1,33 +1,34 @@
 # Notes
 
 ## Open questions
-- The spec doesn't say which way "the transformation used" points. A lookup returns the one that
-  turns the stored entry into the asker's orientation. `Group.inverse` gives the other.
-- The spec says "a finite set of transformations", but its promises can only hold if the set is
-  closed and associative, with an identity and inverses. So any other set is refused, and
-  `Group.generated_by` completes one on request.
-- The promises also need the user's two actions to agree with the group. Checking that takes time
-  that's quadratic in the group's size, so it's a call of its own, `check_laws`, and no part of `put`.
-- A ring's group is for one size of list, since the spec has one set of transformations for a map.
-  A list of another size, or a position off the ring, is the caller's mistake, and panics as a bad
-  index does. Should one map hold rings of several sizes?
-- "Smallest" is by Stet's `<`, which variants and optionals lack, so a board of them can't be a key.
-  Should a map take an order from its user?
-- "Exactly the value just written" is judged by `==`. So a value that holds a NaN is refused, though
-  it lacks no symmetry, and a `turn_value` such as `0.0 - x` can give back 0.0 for -0.0. One that
-  rounds, such as `1.0 - p`, can have a value refused for one form of a key and taken for another.
-  Should an entry also keep its value as it was written, so that such floats read back exactly?
+- `each` can't be as fast as a plain Map's loop. An entry has only the value as written, so `each`
+  turns one key and one value for an entry that was written in another form than its smallest. That's
+  about 70 ns for an 8×8 grid, against 6 ns for a value that's stored turned. Only a second copy of
+  the value would avoid it, and rule 9 forbids that. Is the cost acceptable?
+- The identity leaves every key as it is, so it counts as a symmetry. If a `turn_value` changes or
+  rounds a value even for the identity, the write is refused for lacking that symmetry, with any key.
+  Should that be left to `check_laws` too?
 
 ## Rules that must always hold
 1. Keys that are related by a transformation share one entry, and unrelated keys never do.
-2. Reading with the key that I just wrote gives exactly the value that I wrote.
-3. Reading with a transformed key gives the value transformed in the same way.
-4. A value that lacks a symmetry of its own key is refused, and a refusal changes nothing.
-5. An entry is filed under the smallest form of its key.
-6. A lookup's transformation really turns the stored entry into mine, and its count is the number
-   of distinct forms that my key has.
+2. Reading with the key that I last wrote gives the very value that I wrote, bit for bit, whatever
+   `turn_value` does.
+3. Reading with another form gives my value turned once, by a transformation that takes my key to
+   that form. So if a key has no symmetry, reading with it turned gives exactly what turning my value
+   once in that way gives, even where turning rounds.
+4. A value that isn't equal to itself, or lacks a symmetry of its own key, is refused, and a refusal
+   changes nothing.
+5. A value that's equal to itself, and has every symmetry of its key, is never refused.
+6. An entry is filed under the smallest form of its key. That's by `<`, with no order from the user.
+7. A lookup's transformation points from the stored entry to mine. It turns the stored key into mine
+   exactly, and the value up to rounding. Its count is the number of distinct forms that my key has.
+8. Only a group is accepted as a set of transformations.
+9. An entry holds no second copy of its key or its value.
 
 ## Other rules
+- `check_laws` is a call of its own, and no part of `put`.
+- A map holds rings of one size. A list of another size panics, and so does writing a position
+  that's off the ring.
 - A transformation that's listed twice counts once. An empty set is refused, as it has no identity.
 - If a key is symmetric, several transformations reach its smallest form. A lookup reports the
   inverse of the first, in the group's order.
@@ -41,9 +42,9 @@
 - A write replaces the entry for every form of its key.
 - `each` visits entries in the order that they were added, except that removing one moves the last
   into its place.
-- Values are compared by `==`. One that wouldn't read back equal is refused, and so is any NaN.
 - A grid may have no rows or no columns. A cell that's a value may lie outside its grid, and
-  turning it panics only if its new row or column doesn't fit an Int.
+  turning it panics only if its new row or column doesn't fit an Int. A write tries only its key's
+  symmetries, so that panic can come in a later `get`, `remove` or `each`.
 - A grid's overlay may have another shape than its key. A ring's has to have the ring's size.
 - A ring has at least one item.
 - Two different values that compose as the same transformation are refused.

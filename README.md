@@ -35,14 +35,18 @@ tic-tac-toe in 765 entries, and shows a ring and a group of its own. Build it wi
 | `put(key, value)` | Files the entry under the key's smallest form, in place of any that was there. |
 | `get(key)` | Returns none, or the `value` in your orientation, the `transform` that turned the stored entry into yours, and your key's `form_count`. |
 | `has(key)`, `remove(key)` | Work on any form of the key. `remove` returns the value in your orientation. |
-| `size()`, `each(visit)` | Count and visit the entries, as they're stored. |
+| `size()`, `each(visit)` | Count and visit the entries. `each` gives the smallest form of a key, and the value for that form. |
 | `canonical(key)` | Returns any key's smallest form, and the transformations that reach it. |
 | `check_laws(key, value)` | Tests your own `turn_key` and `turn_value`. |
 
+An entry keeps its value as you wrote it. Reading with the form of the key that you last wrote gives
+that value, bit for bit. Any other form gives it turned once, by a transformation that takes the
+written key to that form. This goes for `get`, `remove` and `each`.
+
 `put` fails with `:lacks_symmetry(transform)` if a transformation leaves the key alone but changes
 the value. "The top left corner" of an empty board is such a value, since it could be any corner.
-Store the set of all four instead. It fails with `:not_reversible` if the value wouldn't read back
-equal, as when it holds a NaN, or your `turn_value` does arithmetic that rounds, such as `1.0 - p`.
+Store the set of all four instead. With any key, it fails with `:not_equal_to_itself` for a value
+such as one that holds a NaN, whose symmetry can't be judged. Nothing else is refused.
 The failure's type includes the transformation's, so a function that writes to both a map of grids
 and a map of rings has to catch one of them.
 
@@ -73,13 +77,36 @@ Then write `turn_key(transform, key)` and `turn_value(transform, key, value)`. T
 **laws**: the identity changes nothing, and doing two transformations is the same as doing their
 composition. The map doesn't check these as it runs, so call `check_laws` in your tests.
 
+## Values whose turning rounds
+
+A `turn_value` may round, as `1.0 - p` does. Values are compared by `==`, with no tolerance, which
+sets three limits:
+
+- Rounding can make a value lack a symmetry of a symmetric key. The point (2.9, 0.1) is meant to lie
+  on a diagonal of a 3×3 tile, but reflecting it there gives (2.9, 0.10000000000000009), so a tile
+  with that symmetry refuses it. The identity is a symmetry of every key, so have `turn_value` return
+  the value untouched for that.
+- Rounding can make `check_laws` fail for a `turn_value` that's otherwise right. Give it values that
+  turn exactly, such as 0.25.
+- A lookup's `transform` turns the stored key into yours exactly, but the value that `each` gives
+  into yours only up to rounding. Use the lookup's own `value`.
+
+To avoid all three, store numbers that turn exactly: Ints in a small unit, such as tenths, or
+Decimals, or floats that you first round to a binary fraction, such as a multiple of 1/1024.
+
 ## Cost
 
 A call that takes a key turns it once for each transformation. With all the rotations and
 reflections of a key made of bytes, that took about 0.4 µs for an 8×8 grid, 1.5 µs for 19×19, 0.5 µs
-for a ring of 16, 50 µs for 1,000 and a second for 100,000. Making a group of your own composes every
-pair a few times, and twice more for each generator that it finds in your list. With two generators,
-that took 55 ms for 720 transformations and 2.2 s for 5,040.
+for a ring of 16, 50 µs for 1,000 and a second for 100,000.
+
+An entry holds one key, one value and an index that says which form was written. Reading it in
+another form turns the value once, and may turn the key once more, to give `turn_value` the written
+key. So `each` took about 70 ns an entry for an 8×8 grid and a cell, and 230 ns for 19×19.
+
+Making a group of your own composes every pair a few times, and twice more for each generator that
+it finds in your list. With two generators, that took 55 ms for 720 transformations and 2.2 s for
+5,040.
 
 ## What's proved
 
@@ -88,26 +115,34 @@ Every proof is about calls that return, so none rules out a panic.
 ### The map
 
 These are proved for any group and any two functions, with Ints as the transformations, keys and
-values.
+values. Those marked † are proved with F64s as the values.
 
 - An entry is filed under its key's smallest form. Writing or removing it changes no other entry,
   and a refusal changes nothing.
-- After a write succeeds, reading with that key gives a value equal to the one written. This needs
-  no laws, because `put` checks it on every call.
+- After a write succeeds, `get` and `remove` with that key give the value that was written, bit for
+  bit. †
+- A write fails with `:not_equal_to_itself` exactly when its value is a NaN. †
 - A lookup's `transform` undoes the first transformation, in the group's order, that turns your key
   into its smallest form.
 - `has` and `remove` agree with `get`. `size` goes up by one for a new entry and down by one for a
   removed one, and otherwise stays the same.
 
-If the two functions obey the laws:
+If `turn_key` obeys the laws, whatever `turn_value` does:
 
 - Two keys share an entry exactly when a transformation turns one into the other.
-- After a write, reading with a turned key gives the value turned in the same way, and reading with
-  an unrelated key gives the value that it gave before.
-- A value is refused exactly when it lacks a symmetry of its key, and the refusal names one that it
-  lacks.
-- A lookup's `transform` turns the stored key and value into yours, and its `form_count` is the
-  number of distinct forms that your key has.
+- A value that isn't a NaN is refused exactly when it lacks a symmetry of its key, and the refusal
+  names one that it lacks. †
+- After a write, reading with another form of the key gives exactly the value turned once, by a
+  transformation that leads to that form. If the key has no symmetry, that's the one that you turned
+  it by. †
+- After a write, reading with an unrelated key gives the value that it gave before.
+- A lookup's `transform` turns the stored key into yours, and its `form_count` is the number of
+  distinct forms that your key has.
+
+If `turn_value` obeys them too, then after a write:
+
+- Reading with a turned key gives the value turned in the same way, even if the key is symmetric.
+- That lookup's `transform` turns the value that's read with the smallest form into yours.
 
 `check_laws` is proved to pass exactly when the laws hold for the key and value that it's given.
 They then hold for every form of those two, which is all that the rules above ask of a key and its
@@ -152,5 +187,5 @@ ready-made group uses the `compose` that the laws are proved for, how grids and 
 building grids and listing their rows and cells, that a grid with no cells turns at once, that
 `generated_by` finds the smallest group and in what order, its `max_size`, that `Group.of` keeps
 your order and your `compose`, that a new map is empty and keeps your group and functions, `each`,
-what `:not_reversible` and a broken law name, and the text of each failure and of a ring's
-transformations.
+that a NaN inside a larger value is refused, what a broken law names, and the text of each failure
+and of a ring's transformations.
