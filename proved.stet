@@ -104,9 +104,9 @@ proof fn put_tries_each_symmetry<V: Equal + Copy + Owned>(map: MapOf<V>, key: In
   } by {
     around = map.group.compose(symmetry, ways[0])
     prove map.group.transforms.has(ways[0]) and map.group.transforms.has(around)
-    prove map.turn_key(around, key) == map.canonical(key).key
-    prove ways.has(around)
-    prove map.group.compose(around, back) == symmetry
+
+    // This is the way that gives this symmetry.
+    prove ways.has(around) and map.group.compose(around, back) == symmetry
   }
 }
 
@@ -118,7 +118,6 @@ proof fn ways_agree(map: AnyMap, key: Int, value: Int, one: Int, other: Int) {
   claim map.turn_value(one, key, value) == map.turn_value(other, key, value)
 
   symmetry = map.group.compose(one, map.group.inverse(other))
-  prove map.turn_key(symmetry, key) == key
   prove map.group.compose(symmetry, other) == one
 }
 
