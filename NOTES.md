@@ -2,20 +2,20 @@
 
 ## Open questions
 - `each` can't be as fast as a plain Map's loop. An entry has only the value as written, so `each`
-  turns one key and one value for an entry that was written in another form than its smallest. That's
-  about 70 ns for an 8×8 grid, against 6 ns for a value that's stored turned. Only a second copy of
-  the value would avoid it, and rule 9 forbids that. Is the cost acceptable?
+  turns one key and one value for an entry that was written in another form than its smallest.
+  That's about 70 ns for an 8×8 grid, against 6 ns for a value that's stored turned. Only a second
+  copy of the value would avoid it, and rule 9 forbids that. Is the cost acceptable?
 - The identity leaves every key as it is, so it counts as a symmetry. If a `turn_value` changes or
-  rounds a value even for the identity, the write is refused for lacking that symmetry, with any key.
-  Should that be left to `check_laws` too?
+  rounds a value even for the identity, the write is refused for lacking that symmetry, with any
+  key. Should that be left to `check_laws` too?
 
 ## Rules that must always hold
 1. Keys that are related by a transformation share one entry, and unrelated keys never do.
 2. Reading with the key that I last wrote gives the very value that I wrote, bit for bit, whatever
    `turn_value` does.
 3. Reading with another form gives my value turned once, by a transformation that takes my key to
-   that form. So if a key has no symmetry, reading with it turned gives exactly what turning my value
-   once in that way gives, even where turning rounds.
+   that form. So if a key has no symmetry, reading with it turned gives exactly what turning my
+   value once in that way gives, even where turning rounds.
 4. A value that isn't equal to itself, or lacks a symmetry of its own key, is refused, and a refusal
    changes nothing.
 5. A value that's equal to itself, and has every symmetry of its key, is never refused.

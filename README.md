@@ -84,8 +84,8 @@ sets three limits:
 
 - Rounding can make a value lack a symmetry of a symmetric key. The point (2.9, 0.1) is meant to lie
   on a diagonal of a 3×3 tile, but reflecting it there gives (2.9, 0.10000000000000009), so a tile
-  with that symmetry refuses it. The identity is a symmetry of every key, so have `turn_value` return
-  the value untouched for that.
+  with that symmetry refuses it. The identity is a symmetry of every key, so have `turn_value`
+  return the value untouched for that.
 - Rounding can make `check_laws` fail for a `turn_value` that's otherwise right. Give it values that
   turn exactly, such as 0.25.
 - A lookup's `transform` turns the stored key into yours exactly, but the value that `each` gives

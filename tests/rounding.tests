@@ -139,3 +139,15 @@ test "rounding can make a point lack its tile's symmetry" {
   expect map.put(tile, rounded) fails :lacks_symmetry(:anti_transpose)
   expect map.get(tile)?.value == exact
 }
+
+fn to_binary_fraction(x: F64) -> F64 { (x * 1024.0).round() / 1024.0 }
+
+test "a point that's rounded to binary fractions passes check_laws, and keeps its symmetry" {
+  var map = points()
+  tile = grid.from_lines(["..#", "...", "..."])
+  expect map.check_laws(tile, Point { x: 2.9, y: 0.1 }) fails :value_composes_wrongly(_, _)
+
+  point = Point { x: to_binary_fraction(2.9), y: to_binary_fraction(0.1) }
+  expect map.check_laws(tile, point) succeeds
+  expect map.put(tile, point) succeeds
+}
