@@ -1,13 +1,7 @@
 # Notes
 
 ## Open questions
-- `each` can't be as fast as a plain Map's loop. An entry has only the value as written, so `each`
-  turns one key and one value for an entry that was written in another form than its smallest.
-  That's about 70 ns for an 8×8 grid, against 6 ns for a value that's stored turned. Only a second
-  copy of the value would avoid it, and rule 9 forbids that. Is the cost acceptable?
-- The identity leaves every key as it is, so it counts as a symmetry. If a `turn_value` changes or
-  rounds a value even for the identity, the write is refused for lacking that symmetry, with any
-  key. Should that be left to `check_laws` too?
+None.
 
 ## Rules that must always hold
 1. Keys that are related by a transformation share one entry, and unrelated keys never do.
@@ -24,6 +18,11 @@
    exactly, and the value up to rounding. Its count is the number of distinct forms that my key has.
 8. Only a group is accepted as a set of transformations.
 9. An entry holds no second copy of its key or its value.
+10. Every recoloring group and paired group really is a group.
+11. A direction that points from a cell to its neighbor still does after all three are turned, and
+    tiles whose touching sides match still match.
+12. If both halves of a pair obey the laws, and their order makes no difference, the pair obeys the
+    laws.
 
 ## Other rules
 - `check_laws` is a call of its own, and no part of `put`.
@@ -48,3 +47,13 @@
 - A grid's overlay may have another shape than its key. A ring's has to have the ring's size.
 - A ring has at least one item.
 - Two different values that compose as the same transformation are refused.
+- `each` may be slower than a plain Map's loop. It turns one key and one value for an entry that was
+  written in another form than its smallest, and that cost is accepted.
+- The identity counts as a symmetry of every key. So a value that `turn_value` changes or rounds
+  even for the identity is refused for lacking that symmetry.
+- A recoloring is shown with every color in my list's order, as `recolor(X to O, O to X)`. A pair is
+  shown as `(first, second)`.
+- A recoloring belongs to its list of colors. Composing it with one from another list panics, even
+  if that list has the same colors in another order.
+- A recoloring group or a paired group of exactly `max_size` is made. Every group has its identity,
+  so a `max_size` of 0 refuses them all.
