@@ -121,6 +121,11 @@ pub fn Grid.rows(self) -> List<List<Item>> {
   List.filled_by(@height, row => copy @items[row * @width..(row + 1) * @width])
 }
 
+// Changes each item where it lies.
+internal fn Grid.map<Item: Copy + Owned>(self, change: fn(Item) -> Item) -> Grid<Item> {
+  Grid { height: @height, width: @width, items: @items.map(change) }
+}
+
 // Rotates or reflects a grid. This is a map's `turn_key`.
 pub fn turn<Item: Copy + Owned>(transform: Transform, grid: Grid<Item>) -> Grid<Item> {
   claim (result.height, result.width)
@@ -204,6 +209,26 @@ pub fn turn_overlay<Item: Copy + Owned, Mark: Copy + Owned>(
   claim identical(result, turn(transform, overlay))
 
   turn(transform, overlay)
+}
+
+// Moves each item as `turn` does, and also changes it. For items that point, such as pipes, a map's
+// `turn_key` is `turn_with(_, _, turn_pipe)`.
+pub fn turn_with<Item: Copy + Owned>(
+  transform: Transform,
+  grid: Grid<Item>,
+  turn_item: fn(Transform, Item) -> Item,
+) -> Grid<Item> {
+  turn(transform, grid).map(item => turn_item(transform, item))
+}
+
+// The same for an overlay. A map's `turn_value` is `turn_overlay_with(_, _, _, turn_pipe)`.
+pub fn turn_overlay_with<Item: Copy + Owned, Mark: Copy + Owned>(
+  transform: Transform,
+  _grid: Grid<Item>,
+  overlay: Grid<Mark>,
+  turn_mark: fn(Transform, Mark) -> Mark,
+) -> Grid<Mark> {
+  turn_with(transform, overlay, turn_mark)
 }
 
 fn flipped(is_flipped: Bool, at: Int, size: Int) -> Int {

@@ -133,6 +133,28 @@ pub fn turn_overlay<Item: Copy + Owned, Mark: Copy + Owned>(
   turn(transform, overlay)
 }
 
+// Moves each item as `turn` does, and also changes it. For items that a reflection changes, such as
+// DNA's bases, a map's `turn_key` is `turn_with(_, _, turn_base)`.
+pub fn turn_with<Item: Copy + Owned>(
+  transform: Transform,
+  items: List<Item>,
+  turn_item: fn(Transform, Item) -> Item,
+) -> List<Item> {
+  turn(transform, items).map(item => turn_item(transform, item))
+}
+
+// The same for an overlay. A map's `turn_value` is `turn_overlay_with(_, _, _, turn_base)`.
+pub fn turn_overlay_with<Item: Copy + Owned, Mark: Copy + Owned>(
+  transform: Transform,
+  items: List<Item>,
+  overlay: List<Mark>,
+  turn_mark: fn(Transform, Mark) -> Mark,
+) -> List<Mark> {
+  require items.size == transform.size
+
+  turn_with(transform, overlay, turn_mark)
+}
+
 // Brings a position that's less than one lap past the end back onto the ring.
 fn wrapped(at: Int, size: RingSize) -> Int {
   if at < size { at } else { at - size }
