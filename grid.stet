@@ -3,7 +3,7 @@
 
 pub module
 
-part proofs/grid
+part pieces, proofs/grid
 
 import ./group { Group }
 

@@ -92,6 +92,16 @@ pub fn SymMap.new(
 // The `turn_value` for values that have no orientation, such as scores and names.
 pub fn unchanged<T, K, V: Copy + Owned>(_transform: T, _key: K, value: V) -> V { value }
 
+// Makes a `turn_value` for values that turn in the same way whatever their key is, as in
+// `as_value(grid.turn_direction)`. It takes the turning for an item, or any `turn_key`.
+pub fn as_value<T, K, V: Owned>(take turn: fn(T, V) -> V) -> fn(T, K, V) -> V {
+  turn_ignoring_key(_, _, _, turn)
+}
+
+fn turn_ignoring_key<T, K, V: Owned>(transform: T, _key: K, value: V, turn: fn(T, V) -> V) -> V {
+  turn(transform, value)
+}
+
 // The number of entries. All the forms of a key count as one.
 pub fn SymMap.size(self) -> Size { @filed.size }
 

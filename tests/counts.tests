@@ -1,25 +1,10 @@
 // Fills maps with every black and white key of a size, and compares the number of entries with what
 // Burnside's lemma gives. These keys are larger than the model's, and there are thousands of them.
 
-import symmap { SymMap }
 import symmap/grid { Grid }
 import symmap/group { Group }
 import symmap/ring
-
-// Each key is its own value, so whichever form was written last, a key has to read back as itself.
-fn count_entries<T: Key + Copy + Owned, K: Key + Ordered + Copy + Owned>(
-  symmetries: Group<T>,
-  take turn_key: fn(T, K) -> K,
-  take turn_value: fn(T, K, K) -> K,
-  keys: [K],
-) -> Int {
-  var map = SymMap.new(symmetries, turn_key, turn_value), forms = 0
-  for key in keys { expect map.put(key, key) succeeds }
-  for key in keys { expect map.get(key)?.value == key }
-  map.each((key, _) => forms += map.get(key)?.form_count else panic("it was just visited"))
-  expect forms == keys.size
-  map.size()
-}
+import ./helpers { count_entries }
 
 fn patterns(size: Size) -> List<List<Int>> {
   List.filled_by(1 << size, bits => List.filled_by(size, at => (bits >> at) & 1))
