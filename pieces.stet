@@ -36,3 +36,25 @@ pub fn turn_directions(transform: Transform, directions: Set<Direction>) -> Set<
 fn Direction.exchanged(self, one: Direction, other: Direction) -> Direction {
   if self == one { other } else if self == other { one } else { self }
 }
+
+// A square with a label on each side. Tiles are ordered by their labels, in this order.
+pub data Tile<Label> { top: Label, right: Label, bottom: Label, left: Label }
+Tile is Ordered
+
+// Returns the label on the side that faces this way. Assigning to it changes the tile.
+pub fn Tile.side(self, direction: Direction) -> edit Label {
+  if direction == up { return @top }
+  if direction == right { return @right }
+  if direction == down { return @bottom }
+  @left
+}
+
+// Moves each label to where its side's direction goes.
+pub fn turn_tile<Label: Copy + Owned>(transform: Transform, tile: Tile<Label>) -> Tile<Label> {
+  var turned = copy tile
+  for direction in [up, right, down, left] {
+    turned.side(turn_direction(transform, direction)) = tile.side(direction)
+  }
+
+  turned
+}

@@ -1,6 +1,7 @@
-// Helpers for the tests that fill a map with every key of a size.
+// Helpers that make keys, and fill a map with them.
 
 import symmap { SymMap }
+import symmap/grid { Grid, Tile }
 import symmap/group { Group }
 
 // Lists every sequence of this many of the items.
@@ -26,4 +27,13 @@ pub fn count_entries<T: Key + Copy + Owned, K: Key + Ordered + Copy + Owned>(
   map.each((key, _) => forms += map.get(key)?.form_count else panic("it was just visited"))
   expect forms == keys.size
   map.size()
+}
+
+// The labels go clockwise from the top.
+pub fn tile<Label: Copy + Owned>(labels: [Label]) -> Tile<Label> {
+  Tile { top: labels[0], right: labels[1], bottom: labels[2], left: labels[3] }
+}
+
+pub fn one_tile_grids(colors: [Int]) -> List<Grid<Tile<Int>>> {
+  sequences(colors, 4).map(labels => Grid.filled(1, 1, tile(labels)))
 }
