@@ -2,6 +2,10 @@
 
 pub module
 
+// A group that the package works out for its user is refused beyond this size, unless they give
+// another.
+internal const default_max_size = 10_000
+
 pub type Group<T: Key + Copy + Owned> {
   pub readonly transforms: List<T>,
   // The transformation that changes nothing.
@@ -239,7 +243,7 @@ fn check_middle<T: Key + Copy + Owned>(transforms: [T], take compose: fn(T, T) -
 pub fn Group.generated_by(
   generators: [T],
   take compose: fn(T, T) -> T,
-  max_size: Size = 10_000,
+  max_size: Size = default_max_size,
 ) -> Group<T> fails GroupError<T> {
   claim if succeeds {
     every generator in generators { result.transforms.has(generator) }

@@ -1,0 +1,86 @@
+// The ways to exchange items that are interchangeable, such as two players or a necklace's colors.
+
+pub module
+
+import ./group { Group, GroupError }
+
+// A permutation of a list of colors.
+pub type Recoloring<Color: Key + Copy + Owned> {
+  // A group's recolorings all share one list.
+  colors: Frozen<List<Color>>,
+  // For each color, the place in that list of the one that it becomes.
+  places: List<Int>,
+}
+
+Recoloring is Equal
+
+Recoloring<Color: Key + Copy + Owned + Shown> is Shown {
+  fn text(self) -> Text {
+    changes = @colors.map(color => "{color} to {turn_item(self, color)}")
+    "recolor({changes.join(", ")})"
+  }
+}
+
+// Makes the group of all the ways to permute these colors. It's in dictionary order of what the
+// list becomes, ranking each color by its first place in the list.
+pub fn permutations<Color: Key + Copy + Owned>(
+  listed: [Color],
+  max_size: Size = group.default_max_size,
+) -> Group<Recoloring<Color>> fails GroupError<Recoloring<Color>> {
+  // The size is checked at each new color, so a long list is refused without being read to its end.
+  var seen = Set<Color>(), size = 1
+  for color in listed {
+    if size > max_size { break }
+    if seen.add(color) { size *= seen.size }
+  }
+
+  if size > max_size { fail :too_large(max_size) }
+
+  colors = Frozen.of(seen.keys())
+  recolorings = orders(colors.size).map(places => Recoloring { colors, places })
+  identity = Recoloring { colors, places: List.filled_by(colors.size, at => at) }
+  Group.with_inverses(recolorings, identity, compose, inverse)
+}
+
+// Lists every order of the numbers below `count`, in dictionary order.
+fn orders(count: Size) -> List<List<Int>> {
+  var starts: List<List<Int>> = [[]]
+  for _ in 0..count { starts = extended(starts, count) }
+  starts
+}
+
+// Follows each start with each number below `count` that it doesn't have yet.
+fn extended(starts: [List<Int>], count: Size) -> List<List<Int>> {
+  var longer = List<List<Int>>()
+  for start in starts {
+    for next in 0..count {
+      if not start.has(next) { longer.push(start + [next]) }
+    }
+  }
+
+  longer
+}
+
+// Returns the recoloring that does what `first` and then `second` do.
+pub fn compose<Color: Key + Copy + Owned>(
+  first: Recoloring<Color>,
+  second: Recoloring<Color>,
+) -> Recoloring<Color> {
+  require first.colors == second.colors
+
+  Recoloring { colors: first.colors, places: first.places.map(place => second.places[place]) }
+}
+
+fn inverse<Color: Key + Copy + Owned>(recoloring: Recoloring<Color>) -> Recoloring<Color> {
+  places = List.filled_by(
+    recoloring.places.size,
+    place => recoloring.places.find(place) else panic("a permutation has every place"),
+  )
+  Recoloring { colors: recoloring.colors, places }
+}
+
+// Says what an item becomes. One that isn't among the colors never changes.
+pub fn turn_item<Color: Key + Copy + Owned>(recoloring: Recoloring<Color>, item: Color) -> Color {
+  at = recoloring.colors.find(item) else return item
+  recoloring.colors[recoloring.places[at]]
+}

@@ -1,0 +1,67 @@
+import sim
+import tasks
+
+fn numbered(count: Size) -> List<Int> { List.filled_by(count, at => at) }
+
+fn forms(colors: Str, word: Str) -> List<Text> {
+  permutations(colors.char_list()).transforms.map(recoloring => {
+    word.char_list().map(letter => "{turn_item(recoloring, letter)}").join("")
+  })
+}
+
+test "recolorings are in dictionary order, by each color's first place in the list" {
+  expect forms("cabc", "cab") == ["cab", "cba", "acb", "abc", "bca", "bac"]
+}
+
+test "an unlisted item never changes" { expect forms("XO", "X.O") == ["X.O", "O.X"] }
+
+test "no colors, or one, give only the identity" {
+  expect forms(each("", "a", "aaaaaaaaaaaaaaaaaaaaaaaaaaaaaa"), "ab") == ["ab"]
+}
+
+test "the recolorings pass the checks on a group of one's own" {
+  made = permutations(numbered(each(0..=4)).reversed())
+  checked = Group.of(made.transforms, made.compose)
+  expect checked.transforms == made.transforms
+  expect checked.identity == made.identity and made.identity == made.transforms[0]
+  for recoloring in made.transforms {
+    expect checked.inverse(recoloring) == made.inverse(recoloring)
+  }
+}
+
+test "composing is doing one and then the other" {
+  made = permutations([2, 0, 1])
+  (first, second, item) = (each(made.transforms), each(made.transforms), each(0..=3))
+  expect turn_item(made.compose(first, second), item) == turn_item(second, turn_item(first, item))
+}
+
+type Stone = empty | black | white
+
+test "a recoloring is shown as which colors become which" {
+  expect "{permutations([Stone.black, Stone.white]).transforms}"
+    == "[recolor(black to black, white to white), recolor(black to white, white to black)]"
+  expect "{permutations([1, 2, 3]).transforms[3]}" == "recolor(1 to 2, 2 to 3, 3 to 1)"
+}
+
+test "eight colors or more are too many, unless the limit is raised" {
+  expect permutations(numbered(7)).transforms.size == 5040
+  for count in [8, 30, 100_000] {
+    expect permutations(numbered(count)) fails :too_large(10_000)
+  }
+
+  expect permutations(numbered(8), max_size: 40_320).transforms.size == 40_320
+}
+
+test "the limit is exact, and the largest one doesn't overflow" {
+  (count, size) = each((0, 1), (1, 1), (2, 2), (4, 24))
+  expect permutations(numbered(count), max_size: size).transforms.size == size
+  expect permutations(numbered(count), max_size: size - 1) fails :too_large(_)
+  expect permutations(numbered(30), max_size: 1 << 56) fails :too_large(_)
+}
+
+test "a recoloring belongs to its own list of colors" {
+  (one, other) = (permutations([1, 2]), permutations([1, 3]))
+  expect not one.has(other.transforms[1]) and one.has(permutations([1, 2, 1]).transforms[1])
+  sim.allow_panics(1)
+  expect tasks.isolated(() => compose(one.identity, other.identity)) fails tasks.StopReport(_)
+}
