@@ -2,6 +2,7 @@
 
 pub module
 
+import ./grid { Grid, Tile }
 import ./group { Group, GroupError }
 
 // A permutation of a list of colors.
@@ -80,7 +81,37 @@ fn inverse<Color: Key + Copy + Owned>(recoloring: Recoloring<Color>) -> Recolori
 }
 
 // Says what an item becomes. One that isn't among the colors never changes.
+//
+// This and the functions below are each a map's `turn_key`. For a `turn_value`, pass one to
+// `symmap.as_value`.
 pub fn turn_item<Color: Key + Copy + Owned>(recoloring: Recoloring<Color>, item: Color) -> Color {
   at = recoloring.colors.find(item) else return item
   recoloring.colors[recoloring.places[at]]
+}
+
+pub fn turn_list<Color: Key + Copy + Owned>(
+  recoloring: Recoloring<Color>,
+  items: List<Color>,
+) -> List<Color> {
+  items.map(item => turn_item(recoloring, item))
+}
+
+pub fn turn_grid<Color: Key + Copy + Owned>(
+  recoloring: Recoloring<Color>,
+  board: Grid<Color>,
+) -> Grid<Color> {
+  board.map(item => turn_item(recoloring, item))
+}
+
+// Recolors each label in a grid of tiles.
+pub fn turn_tiles<Color: Key + Copy + Owned>(
+  recoloring: Recoloring<Color>,
+  tiles: Grid<Tile<Color>>,
+) -> Grid<Tile<Color>> {
+  tiles.map(tile => Tile {
+    top: turn_item(recoloring, tile.top),
+    right: turn_item(recoloring, tile.right),
+    bottom: turn_item(recoloring, tile.bottom),
+    left: turn_item(recoloring, tile.left),
+  })
 }

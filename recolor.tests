@@ -1,5 +1,6 @@
 import sim
 import tasks
+import ./symmap { SymMap }
 
 fn numbered(count: Size) -> List<Int> { List.filled_by(count, at => at) }
 
@@ -64,4 +65,38 @@ test "a recoloring belongs to its own list of colors" {
   expect not one.has(other.transforms[1]) and one.has(permutations([1, 2, 1]).transforms[1])
   sim.allow_panics(1)
   expect tasks.isolated(() => compose(one.identity, other.identity)) fails tasks.StopReport(_)
+}
+
+test "a grid, and the labels in a grid of tiles, are recolored where they lie" {
+  shift = permutations(['a', 'b', 'c']).transforms[3]
+  expect turn_grid(shift, grid.from_lines(["ab.", "cca"])) == grid.from_lines(["bc.", "aab"])
+  expect turn_grid(shift, grid.from_lines(["", ""])) == grid.from_lines(["", ""])
+  expect turn_tiles(shift, Grid.filled(1, 2, Tile { top: 'a', right: 'b', bottom: '.', left: 'c' }))
+    == Grid.filled(1, 2, Tile { top: 'b', right: 'c', bottom: '.', left: 'a' })
+}
+
+test "a map of lists up to recoloring refuses a color that its key can't tell from another" {
+  var next = SymMap<Recoloring<Char>, List<Char>, Char>.new(
+    permutations("cabc".char_list()),
+    turn_list,
+    symmap.as_value(turn_item),
+  )
+  var refusal = ""
+  next.put("bb.".char_list(), 'c') catch :lacks_symmetry(recoloring) { refusal = "{recoloring}" }
+  expect refusal == "recolor(c to a, a to c, b to b)"
+
+  next.put("bc.".char_list(), 'a')
+  found = next.get("ca.".char_list())
+  expect found?.value == 'b' and found?.form_count == 6
+  expect next.check_laws("bc.".char_list(), 'a') succeeds
+}
+
+test "a single item can be a key, and a grid its value" {
+  var openings = SymMap<Recoloring<Char>, Char, Grid<Char>>.new(
+    permutations(['X', 'O']),
+    turn_item,
+    symmap.as_value(turn_grid),
+  )
+  openings.put('X', grid.from_lines(["XO", "X."]))
+  expect openings.get('O')?.value == grid.from_lines(["OX", "O."]) and not openings.has('.')
 }
