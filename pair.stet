@@ -1,0 +1,51 @@
+// Two symmetries at once, such as turning a board and swapping its players.
+
+pub module
+
+import ./group { Group, GroupError }
+
+// A transformation that does its first half, and then its second.
+pub data Pair<A, B> { first: A, second: B }
+
+Pair<A: Shown, B: Shown> is Shown {
+  fn text(self) -> Text { "({@first}, {@second})" }
+}
+
+// Makes the group of every pair of two groups' transformations. They're in the first group's order,
+// and within that the second's.
+pub fn of<A: Key + Copy + Owned, B: Key + Copy + Owned>(
+  firsts: Group<A>,
+  seconds: Group<B>,
+  max_size: Size = group.default_max_size,
+) -> Group<Pair<A, B>> fails GroupError<Pair<A, B>> {
+  if firsts.transforms.size > max_size / seconds.transforms.size { fail :too_large(max_size) }
+
+  Group.with_inverses(
+    all_pairs(firsts.transforms, seconds.transforms),
+    Pair { first: firsts.identity, second: seconds.identity },
+    compose(_, _, firsts.compose, seconds.compose),
+    both => Pair { first: firsts.inverse(both.first), second: seconds.inverse(both.second) },
+  )
+}
+
+fn all_pairs<A: Key + Copy + Owned, B: Key + Copy + Owned>(
+  firsts: [A],
+  seconds: [B],
+) -> List<Pair<A, B>> {
+  List.filled_by(firsts.size * seconds.size, at => Pair {
+    first: firsts[at / seconds.size],
+    second: seconds[at % seconds.size],
+  })
+}
+
+fn compose<A: Owned, B: Owned>(
+  earlier: Pair<A, B>,
+  later: Pair<A, B>,
+  compose_firsts: fn(A, A) -> A,
+  compose_seconds: fn(B, B) -> B,
+) -> Pair<A, B> {
+  Pair {
+    first: compose_firsts(earlier.first, later.first),
+    second: compose_seconds(earlier.second, later.second),
+  }
+}

@@ -1,0 +1,49 @@
+import ./grid
+import ./recolor
+import ./ring
+
+fn add_thirds(first: Int, second: Int) -> Int { (first + second) % 3 }
+
+// This group doesn't list its identity first.
+fn thirds() -> Group<Int> { Group.of([1, 2, 0], add_thirds) }
+
+test "pairs are in the first group's order, and within that the second's" {
+  paired = of(grid.mirror(), thirds())
+  expect paired.transforms.map(both => "{both}") == [
+    "(identity, 1)",
+    "(identity, 2)",
+    "(identity, 0)",
+    "(flip_left_right, 1)",
+    "(flip_left_right, 2)",
+    "(flip_left_right, 0)",
+  ]
+  expect paired.identity.first == :identity and paired.identity.second == 0
+}
+
+test "a paired group passes the checks on a group of one's own" {
+  made = of(grid.rotations_and_reflections(), recolor.permutations([1, 2, 3]))
+  checked = Group.of(made.transforms, made.compose)
+  expect checked.transforms == made.transforms and checked.identity == made.identity
+  for both in made.transforms { expect checked.inverse(both) == made.inverse(both) }
+}
+
+test "a paired group can be paired again, as either half" {
+  inner = of(grid.mirror(), ring.rotations(2))
+  expect "{of(inner, thirds()).transforms[4]}" == "((identity, rotate(1)), 2)"
+  expect "{of(thirds(), inner).transforms[6]}" == "(2, (flip_left_right, rotate(0)))"
+}
+
+test "the grid's turns with seven colors are too many, unless the limit is raised" {
+  (turns, colors) = (grid.rotations_and_reflections(), recolor.permutations("abcdefg".char_list()))
+  expect of(turns, colors) fails :too_large(10_000)
+  expect of(turns, colors, max_size: 40_319) fails :too_large(40_319)
+  expect of(turns, colors, max_size: 40_320).transforms.size == 40_320
+}
+
+test "10,000 pairs are made, and ten billion are refused without being listed" {
+  expect of(ring.rotations(100), ring.rotations(100)).transforms.size == 10_000
+  expect of(ring.rotations(73), ring.rotations(137)) fails :too_large(10_000)
+  expect of(ring.rotations(1), ring.rotations(1), max_size: 0) fails :too_large(0)
+  large = ring.rotations(100_000)
+  expect of(large, large) fails :too_large(10_000)
+}
