@@ -54,8 +54,19 @@ GroupError<T: Shown> is Shown {
       :redundant(one, other) => "{one} and {other} are two names for one transformation"
       :not_associative(first, middle, last) =>
         "the result of {first}, {middle} and then {last} depends on which two are composed first"
-      :too_large(max_size) => "there are more transformations than max_size, which is {max_size}"
+      :too_large(max_size) => "{SizeError.too_large(max_size)}"
     }
+  }
+}
+
+// Why a group of recolorings or of pairs is refused. This isn't a GroupError, since a function
+// can't fail with those of two types, and so couldn't both make recolorings and pair them.
+pub type SizeError = | too_large(Int)
+
+SizeError is Shown {
+  fn text(self) -> Text {
+    :too_large(max_size) = self
+    "there are more transformations than max_size, which is {max_size}"
   }
 }
 

@@ -2,7 +2,7 @@
 
 pub module
 
-import ./group { Group, GroupError }
+import ./group { Group, SizeError }
 
 // A transformation that does its first half, and then its second.
 pub data Pair<A, B> { first: A, second: B }
@@ -17,7 +17,7 @@ pub fn of<A: Key + Copy + Owned, B: Key + Copy + Owned>(
   firsts: Group<A>,
   seconds: Group<B>,
   max_size: Size = group.default_max_size,
-) -> Group<Pair<A, B>> fails GroupError<Pair<A, B>> {
+) -> Group<Pair<A, B>> fails SizeError {
   if firsts.transforms.size > max_size / seconds.transforms.size { fail :too_large(max_size) }
 
   Group.with_inverses(

@@ -47,3 +47,14 @@ test "10,000 pairs are made, and ten billion are refused without being listed" {
   large = ring.rotations(100_000)
   expect of(large, large) fails :too_large(10_000)
 }
+
+fn size_with_colors(colors: Str) -> Int {
+  of(thirds(), recolor.permutations(colors.char_list())).transforms.size
+}
+
+test "one function can make a group of its own, recolorings and their pairs" {
+  expect size_with_colors("abc") == 18
+  var refusal = ""
+  _ = size_with_colors(each("abcdefg", "abcdefgh")) catch SizeError(error) { refusal = "{error}" }
+  expect refusal == "there are more transformations than max_size, which is 10000"
+}

@@ -3,7 +3,7 @@
 pub module
 
 import ./grid { Grid, Tile }
-import ./group { Group, GroupError }
+import ./group { Group, SizeError }
 
 // A permutation of a list of colors.
 pub type Recoloring<Color: Key + Copy + Owned> {
@@ -27,7 +27,7 @@ Recoloring<Color: Key + Copy + Owned + Shown> is Shown {
 pub fn permutations<Color: Key + Copy + Owned>(
   listed: [Color],
   max_size: Size = group.default_max_size,
-) -> Group<Recoloring<Color>> fails GroupError<Recoloring<Color>> {
+) -> Group<Recoloring<Color>> fails SizeError {
   // The size is checked at each new color, so a long list is refused without being read to its end.
   var seen = Set<Color>(), size = 1
   for color in listed {
