@@ -49,3 +49,28 @@ fn compose<A: Owned, B: Owned>(
     second: compose_seconds(earlier.second, later.second),
   }
 }
+
+// Turns a key by the first half, and then by the second. A map's `turn_key` is
+// `turn(_, _, turn_first, turn_second)`. The halves have to give the same result in either order.
+pub fn turn<A, B, K: Owned>(
+  both: Pair<A, B>,
+  key: K,
+  turn_first: fn(A, K) -> K,
+  turn_second: fn(B, K) -> K,
+) -> K {
+  turn_second(both.second, turn_first(both.first, key))
+}
+
+// The same for a value, so a map's `turn_value` is
+// `turn_value(_, _, _, turn_first_key, turn_first, turn_second)`. It needs the first half's
+// `turn_key` too, since the second half is given the key as the first half left it.
+pub fn turn_value<A, B, K: Owned, V: Owned>(
+  both: Pair<A, B>,
+  key: K,
+  value: V,
+  turn_first_key: fn(A, K) -> K,
+  turn_first: fn(A, K, V) -> V,
+  turn_second: fn(B, K, V) -> V,
+) -> V {
+  turn_second(both.second, turn_first_key(both.first, key), turn_first(both.first, key, value))
+}
