@@ -18,6 +18,22 @@ pub fn of<A: Key + Copy + Owned, B: Key + Copy + Owned>(
   seconds: Group<B>,
   max_size: Size = group.default_max_size,
 ) -> Group<Pair<A, B>> fails SizeError {
+  claim fails == (firsts.transforms.size * seconds.transforms.size > max_size)
+  claim if succeeds {
+    lists_in_order(result.transforms, firsts.transforms, seconds.transforms)
+  }
+
+  claim if succeeds {
+    every both: Pair<A, B> {
+      result.transforms.has(both)
+        == (firsts.transforms.has(both.first) and seconds.transforms.has(both.second))
+    }
+  }
+
+  claim if succeeds {
+    result.identity == Pair { first: firsts.identity, second: seconds.identity }
+  }
+
   if firsts.transforms.size > max_size / seconds.transforms.size { fail :too_large(max_size) }
 
   Group.with_inverses(
@@ -32,10 +48,24 @@ fn all_pairs<A: Key + Copy + Owned, B: Key + Copy + Owned>(
   firsts: [A],
   seconds: [B],
 ) -> List<Pair<A, B>> {
-  List.filled_by(firsts.size * seconds.size, at => Pair {
+  proved require firsts.all_distinct(first => first) and seconds.all_distinct(second => second)
+  claim lists_in_order(result, firsts, seconds) and result.all_distinct(both => both)
+  claim every both: Pair<A, B> {
+    result.has(both) == (firsts.has(both.first) and seconds.has(both.second))
+  }
+
+  pairs = List.filled_by(firsts.size * seconds.size, at => Pair {
     first: firsts[at / seconds.size],
     second: seconds[at % seconds.size],
   })
+
+  prove lists_in_order(pairs, firsts, seconds)
+  prove every both in pairs { firsts.has(both.first) and seconds.has(both.second) }
+  prove every first in firsts {
+    every second in seconds { pairs.has(Pair { first, second }) }
+  }
+
+  pairs
 }
 
 fn compose<A: Owned, B: Owned>(
@@ -73,4 +103,16 @@ pub fn turn_value<A, B, K: Owned, V: Owned>(
   turn_second: fn(B, K, V) -> V,
 ) -> V {
   turn_second(both.second, turn_first_key(both.first, key), turn_first(both.first, key, value))
+}
+
+spec fn lists_in_order<A: Key + Copy + Owned, B: Key + Copy + Owned>(
+  pairs: [Pair<A, B>],
+  firsts: [A],
+  seconds: [B],
+) -> Bool {
+  pairs.size == firsts.size * seconds.size and every row, first in firsts {
+    every column, second in seconds {
+      pairs.get(row * seconds.size + column) == Pair { first, second }
+    }
+  }
 }
