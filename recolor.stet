@@ -12,6 +12,8 @@ pub type Recoloring<Color: Key + Copy + Owned> {
   // For each color, the place in that list of the one that it becomes.
   places: List<Int>,
 }
+  claim @colors.all_distinct(color => color)
+  claim is_start(@places, @colors.size, @colors.size)
 
 Recoloring is Equal
 
@@ -28,6 +30,14 @@ pub fn permutations<Color: Key + Copy + Owned>(
   listed: [Color],
   max_size: Size = group.default_max_size,
 ) -> Group<Recoloring<Color>> fails SizeError {
+  claim if succeeds {
+    every color: Color { result.identity.colors.has(color) == listed.has(color) }
+  }
+
+  claim if succeeds {
+    lists_permutations(result.transforms, result.identity.colors)
+  }
+
   // The size is checked at each new color, so a long list is refused without being read to its end.
   var seen = Set<Color>(), size = 1
   for color in listed {
@@ -45,16 +55,51 @@ pub fn permutations<Color: Key + Copy + Owned>(
 
 // Lists every order of the numbers below `count`, in dictionary order.
 fn orders(count: Size) -> List<List<Int>> {
+  claim lists_starts(result, count, count)
+
   var starts: List<List<Int>> = [[]]
-  for _ in 0..count { starts = extended(starts, count) }
+  for size in 0..count {
+    invariant lists_starts(starts, size, count)
+
+    starts = extended(starts, size, count)
+  }
+
   starts
 }
 
-// Follows each start with each number below `count` that it doesn't have yet.
-fn extended(starts: [List<Int>], count: Size) -> List<List<Int>> {
+// Follows each start of this size with each number below `count` that it doesn't have yet.
+fn extended(starts: [List<Int>], size: Size, count: Size) -> List<List<Int>> {
+  proved require lists_starts(starts, size, count)
+  claim lists_starts(result, size + 1, count)
+
   var longer = List<List<Int>>()
-  for start in starts {
+  for at, start in starts {
+    invariant is_rising(longer)
+    invariant every made in longer {
+      is_start(made, size + 1, count) and starts[..at].has(made[..size])
+    }
+
+    invariant every wanted: List<Int> {
+      if is_start(wanted, size + 1, count) and starts[..at].has(wanted[..size]) {
+        longer.has(wanted)
+      }
+    }
+
     for next in 0..count {
+      invariant is_rising(longer)
+      invariant every made in longer {
+        is_start(made, size + 1, count)
+          and (starts[..at].has(made[..size]) or (made[..size] == start and made[size] < next))
+      }
+
+      invariant every wanted: List<Int> {
+        if is_start(wanted, size + 1, count)
+            and (starts[..at].has(wanted[..size])
+              or (wanted[..size] == start and wanted[size] < next)) {
+          longer.has(wanted)
+        }
+      }
+
       if not start.has(next) { longer.push(start + [next]) }
     }
   }
@@ -73,6 +118,11 @@ pub fn compose<Color: Key + Copy + Owned>(
 }
 
 fn inverse<Color: Key + Copy + Owned>(recoloring: Recoloring<Color>) -> Recoloring<Color> {
+  claim result.colors == recoloring.colors
+  claim every at, place in recoloring.places { result.places[place] == at }
+  claim every at, place in result.places { recoloring.places[place] == at }
+
+  proof pigeonhole_in_range(recoloring.places, place => place, 0, recoloring.places.size)
   places = List.filled_by(
     recoloring.places.size,
     place => recoloring.places.find(place) else panic("a permutation has every place"),
@@ -114,4 +164,35 @@ pub fn turn_tiles<Color: Key + Copy + Owned>(
     bottom: turn_item(recoloring, tile.bottom),
     left: turn_item(recoloring, tile.left),
   })
+}
+
+// These are the first `size` numbers in some order of the numbers below `count`.
+spec fn is_start(places: [Int], size: Int, count: Int) -> Bool {
+  places.size == size
+    and places.all_distinct(place => place)
+    and every place in places { 0 <= place < count }
+}
+
+// These are exactly the starts of this size, in dictionary order.
+spec fn lists_starts(starts: [List<Int>], size: Int, count: Int) -> Bool {
+  is_rising(starts)
+    and every start in starts { is_start(start, size, count) }
+    and every wanted: List<Int> {
+      if is_start(wanted, size, count) { starts.has(wanted) }
+    }
+}
+
+spec fn is_rising(lists: [List<Int>]) -> Bool {
+  every later in 0..lists.size {
+    every earlier in 0..later { lists[earlier] < lists[later] }
+  }
+}
+
+// These are exactly the permutations of the colors, in dictionary order.
+spec fn lists_permutations<Color: Key + Copy + Owned>(
+  recolorings: [Recoloring<Color>],
+  colors: [Color],
+) -> Bool {
+  lists_starts(recolorings.map(recoloring => recoloring.places), colors.size, colors.size)
+    and every recoloring in recolorings { recoloring.colors.value == colors }
 }
