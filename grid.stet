@@ -3,7 +3,7 @@
 
 pub module
 
-part pieces, proofs/grid
+part pieces, proofs/grid, proofs/pieces
 
 import ./group { Group }
 

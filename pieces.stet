@@ -28,6 +28,10 @@ pub fn turn_direction(transform: Transform, direction: Direction) -> Direction {
 // Turns a set of directions, such as a room's exits. A set can have its key's symmetry where no
 // single direction does.
 pub fn turn_directions(transform: Transform, directions: Set<Direction>) -> Set<Direction> {
+  claim every direction: Direction {
+    result.has(turn_direction(transform, direction)) == directions.has(direction)
+  }
+
   var turned = Set<Direction>()
   for direction in directions { turned.add(turn_direction(transform, direction)) }
   turned
@@ -51,6 +55,11 @@ pub fn Tile.side(self, direction: Direction) -> edit Label {
 
 // Moves each label to where its side's direction goes.
 pub fn turn_tile<Label: Copy + Owned>(transform: Transform, tile: Tile<Label>) -> Tile<Label> {
+  claim identical(result.side(turn_direction(transform, up)), tile.top)
+  claim identical(result.side(turn_direction(transform, right)), tile.right)
+  claim identical(result.side(turn_direction(transform, down)), tile.bottom)
+  claim identical(result.side(turn_direction(transform, left)), tile.left)
+
   var turned = copy tile
   for direction in [up, right, down, left] {
     turned.side(turn_direction(transform, direction)) = tile.side(direction)
