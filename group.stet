@@ -319,6 +319,7 @@ internal fn Group.with_inverses(
 
   proved require every middle in transforms { associates(transforms, compose, middle) }
   claim result.transforms == transforms and result.identity == identity
+  claim identical(result.compose, compose)
 
   var inverses = Map<T, T>()
   for transform in transforms { inverses[transform] = inverse(transform) }

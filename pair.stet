@@ -34,6 +34,17 @@ pub fn of<A: Key + Copy + Owned, B: Key + Copy + Owned>(
     result.identity == Pair { first: firsts.identity, second: seconds.identity }
   }
 
+  claim if succeeds {
+    every earlier in result.transforms {
+      every later in result.transforms {
+        result.compose(earlier, later) == Pair {
+          first: firsts.compose(earlier.first, later.first),
+          second: seconds.compose(earlier.second, later.second),
+        }
+      }
+    }
+  }
+
   if firsts.transforms.size > max_size / seconds.transforms.size { fail :too_large(max_size) }
 
   Group.with_inverses(
