@@ -218,7 +218,11 @@ pub fn turn_with<Item: Copy + Owned>(
   grid: Grid<Item>,
   turn_item: fn(Transform, Item) -> Item,
 ) -> Grid<Item> {
-  turn(transform, grid).map(item => turn_item(transform, item))
+  claim is_turned_with(transform, grid, turn_item, result)
+
+  var turned = turn(transform, grid)
+  for edit item in turned.items { item = turn_item(transform, item) }
+  turned
 }
 
 // The same for an overlay. A map's `turn_value` is `turn_overlay_with(_, _, _, turn_pipe)`.
@@ -228,6 +232,8 @@ pub fn turn_overlay_with<Item: Copy + Owned, Mark: Copy + Owned>(
   overlay: Grid<Mark>,
   turn_mark: fn(Transform, Mark) -> Mark,
 ) -> Grid<Mark> {
+  claim identical(result, turn_with(transform, overlay, turn_mark))
+
   turn_with(transform, overlay, turn_mark)
 }
 
@@ -249,6 +255,22 @@ spec fn moves(transform: Transform, height: Int, width: Int, from: Cell, to: Cel
     :transpose => to.row == from.column and to.column == from.row
     :anti_transpose => to.row == from_right and to.column == from_bottom
   }
+}
+
+// Whether each item of a grid is in `turned`, where `turn` would put it, and changed by
+// `turn_item`.
+spec fn is_turned_with<Item: Copy + Owned>(
+  transform: Transform,
+  grid: Grid<Item>,
+  turn_item: fn(Transform, Item) -> Item,
+  turned: Grid<Item>,
+) -> Bool {
+  (turned.height, turned.width)
+      == (if transform.swaps_axes { (grid.width, grid.height) } else { (grid.height, grid.width) })
+    and every at, changed in turned.items {
+      grid.items.get(source(transform, grid.height, grid.width, at)) is some(item)
+        and identical(changed, turn_item(transform, item))
+    }
 }
 
 // The index in a grid of this size of the item that's at this index once the grid is turned.

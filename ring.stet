@@ -140,6 +140,8 @@ pub fn turn_with<Item: Copy + Owned>(
   items: List<Item>,
   turn_item: fn(Transform, Item) -> Item,
 ) -> List<Item> {
+  claim is_turned_with(transform, items, turn_item, result)
+
   turn(transform, items).map(item => turn_item(transform, item))
 }
 
@@ -151,6 +153,7 @@ pub fn turn_overlay_with<Item: Copy + Owned, Mark: Copy + Owned>(
   turn_mark: fn(Transform, Mark) -> Mark,
 ) -> List<Mark> {
   require items.size == transform.size
+  claim identical(result, turn_with(transform, overlay, turn_mark))
 
   turn_with(transform, overlay, turn_mark)
 }
@@ -166,4 +169,18 @@ spec fn moves(transform: Transform, from: Int, to: Int) -> Bool {
   0 <= from < transform.size
     and 0 <= to < transform.size
     and (distance == transform.steps or distance == transform.steps - transform.size)
+}
+
+// Whether each item is in `turned`, at the position that it moves to, and changed by `turn_item`.
+spec fn is_turned_with<Item: Copy + Owned>(
+  transform: Transform,
+  items: [Item],
+  turn_item: fn(Transform, Item) -> Item,
+  turned: [Item],
+) -> Bool {
+  items.size == transform.size and turned.size == transform.size and every from, item in items {
+    every to, changed in turned {
+      if moves(transform, from, to) { identical(changed, turn_item(transform, item)) }
+    }
+  }
 }

@@ -20,6 +20,33 @@ pub proof fn grids_obey_laws(first: Transform, second: Transform, grid: Grid<Int
   }
 }
 
+// If each item obeys the laws as it changes, so does its grid. The last three grids are what
+// `turn_with` returns.
+pub proof fn changing_grids_obey_laws(
+  first: Transform,
+  second: Transform,
+  grid: Grid<Int>,
+  turn_item: fn(Transform, Int) -> Int,
+  once: Grid<Int>,
+  twice: Grid<Int>,
+  direct: Grid<Int>,
+) {
+  require every item in grid.items {
+    turn_item(:identity, item) == item
+      and turn_item(second, turn_item(first, item)) == turn_item(compose(first, second), item)
+  }
+
+  require is_turned_with(first, grid, turn_item, once),
+    is_turned_with(second, once, turn_item, twice)
+  require is_turned_with(compose(first, second), grid, turn_item, direct)
+  claim if first == :identity { once == grid }
+  claim twice == direct
+
+  prove every at in 0..twice.items.size { twice.items[at] == direct.items[at] } by {
+    sources_compose(first, second, grid.height, grid.width, at)
+  }
+}
+
 pub proof fn overlays_obey_laws(
   first: Transform,
   second: Transform,

@@ -8,6 +8,38 @@ pub proof fn lists_obey_laws(first: Transform, second: Transform, items: List<In
   claim turn(second, turn(first, items)) == turn(compose(first, second), items)
 }
 
+// If each item obeys the laws as it changes, so does its list. The last three lists are what
+// `turn_with` returns.
+pub proof fn changing_lists_obey_laws(
+  first: Transform,
+  second: Transform,
+  items: List<Int>,
+  turn_item: fn(Transform, Int) -> Int,
+  once: List<Int>,
+  twice: List<Int>,
+  direct: List<Int>,
+) {
+  require first.size == items.size, second.size == items.size, items.size <= Size.max_items()
+  require every item in items {
+    turn_item(Transform { size: first.size, steps: 0 }, item) == item
+      and turn_item(second, turn_item(first, item)) == turn_item(compose(first, second), item)
+  }
+
+  require is_turned_with(first, items, turn_item, once),
+    is_turned_with(second, once, turn_item, twice)
+  require is_turned_with(compose(first, second), items, turn_item, direct)
+  claim if first.steps == 0 and not first.is_reflected { once == items }
+  claim twice == direct
+
+  prove every at in 0..twice.size { twice[at] == direct[at] } by {
+    between = turn_position(inverse(second), items, at)
+    from = turn_position(inverse(first), items, between)
+    prove moves(first, from, between) and moves(second, between, at)
+    prove moves(compose(first, second), from, at)
+    prove once[between] == turn_item(first, items[from])
+  }
+}
+
 pub proof fn positions_obey_laws(first: Transform, second: Transform, items: List<Int>, at: Int) {
   require first.size == items.size, second.size == items.size, 0 <= at < items.size
   claim turn_position(Transform { size: first.size, steps: 0 }, items, at) == at
