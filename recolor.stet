@@ -2,6 +2,8 @@
 
 pub module
 
+part proofs/recolor
+
 import ./grid { Grid, Tile }
 import ./group { Group, SizeError }
 
@@ -135,6 +137,11 @@ fn inverse<Color: Key + Copy + Owned>(recoloring: Recoloring<Color>) -> Recolori
 // This and the functions below are each a map's `turn_key`. For a `turn_value`, pass one to
 // `symmap.as_value`.
 pub fn turn_item<Color: Key + Copy + Owned>(recoloring: Recoloring<Color>, item: Color) -> Color {
+  claim if not recoloring.colors.has(item) { result == item }
+  claim every place, color in recoloring.colors {
+    if color == item { result == recoloring.colors[recoloring.places[place]] }
+  }
+
   at = recoloring.colors.find(item) else return item
   recoloring.colors[recoloring.places[at]]
 }
@@ -195,4 +202,8 @@ spec fn lists_permutations<Color: Key + Copy + Owned>(
 ) -> Bool {
   lists_starts(recolorings.map(recoloring => recoloring.places), colors.size, colors.size)
     and every recoloring in recolorings { recoloring.colors.value == colors }
+}
+
+spec fn keeps_places<Color: Key + Copy + Owned>(recoloring: Recoloring<Color>) -> Bool {
+  every at, place in recoloring.places { place == at }
 }
