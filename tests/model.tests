@@ -3,6 +3,8 @@
 import symmap { SymMap }
 import symmap/grid { Cell, Grid }
 import symmap/group { Group }
+import symmap/pair
+import symmap/recolor
 import symmap/ring
 
 // A step names its key and its value by their bits. There are few, so that steps often meet.
@@ -92,4 +94,19 @@ test "a map of rings agrees with the model" (steps: List<Step>, size: SmallSize)
   necklaces = List.filled_by(64, bits => positions.map(at => is_set(bits, at)))
   marks = List.filled_by(64, bits => Set.of(positions.filter(at => is_set(bits, at))))
   compare(symmetries, ring.turn, ring.turn_positions, necklaces, marks, steps)
+}
+
+test "a map of rings with interchangeable colors agrees with the model" (steps: List<Step>) {
+  turns = each(ring.rotations(3), ring.rotations_and_reflections(3))
+
+  // Each bead has one of the three colors, or is 0, which never changes.
+  necklaces = List.filled_by(64, bits => List.filled_by(3, at => (bits >> (2 * at)) & 3))
+  compare(
+    pair.of(turns, recolor.permutations([2, 3, 1])),
+    pair.turn(_, _, ring.turn, recolor.turn_list),
+    pair.turn_value(_, _, _, ring.turn, ring.turn_overlay, symmap.as_value(recolor.turn_list)),
+    necklaces,
+    necklaces,
+    steps,
+  )
 }
