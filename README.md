@@ -66,6 +66,78 @@ For a value with no orientation, such as a score, pass `symmap.unchanged`.
 A key's items have to be Ordered, and Stet's variants and optionals aren't. So for a board of your
 own `type Stone = empty | black | white`, fill the grid with `Int(stone)`.
 
+## Items that turn
+
+`turn` and `turn_overlay` only move items. If yours change too, as pipes do, write
+`turn_item(transform, item)` for one of them. It has to obey the [laws](#your-own-transformations).
+
+| Where the item is | What to give the map |
+|-|-|
+| In a key | `grid.turn_with(_, _, turn_item)`, or the same from `ring` |
+| In an overlay | `grid.turn_overlay_with(_, _, _, turn_item)`, or the same from `ring` |
+| It's the whole value | `symmap.as_value(turn_item)` |
+
+If Stet can't infer their types, name the map's type, as the examples here do. `symmap/grid` has
+these ready-made:
+
+| Type | Its `turn_item` | What it is |
+|-|-|-|
+| `Direction` | `turn_direction` | `grid.up`, `right`, `down` or `left`, ordered and shown so. It turns as the step from a cell to its neighbor does. |
+| `Set<Direction>` | `turn_directions` | Only for values, since a Set can't be in a key. |
+| `Tile<Label>` | `turn_tile` | Has a label on its `top`, `right`, `bottom` and `left`, and is ordered by those. `side(direction)` gives one. Each goes where its side's direction goes. |
+
+## Recolorings
+
+In `symmap/recolor`, `permutations(colors)` makes the group of all the ways to exchange the items
+that you list. An unlisted item never changes, and a color that's listed twice counts once, at its
+first place. The group is in dictionary order of what your list becomes, ranking colors by their
+place in it, so the identity is first.
+
+`turn_item(recoloring, item)` says what an item becomes. That, `turn_list`, `turn_grid` and
+`turn_tiles`, which recolors the labels in a grid of tiles, can each be a `turn_key`. For a
+`turn_value`, pass one to `symmap.as_value`.
+
+## Two symmetries at once
+
+In `symmap/pair`, `pair.of(firsts, seconds)` makes one group of any two, even if they're paired
+already. It has every `Pair { first, second }` of their transformations, in the first group's order,
+and within that the second's. A pair turns by its first half, and then by its second.
+
+```stet
+import local/symmap { SymMap }
+import local/symmap/grid { Grid }
+import local/symmap/pair { Pair }
+import local/symmap/recolor { Recoloring }
+
+type Winners = SymMap<Pair<grid.Transform, Recoloring<Char>>, Grid<Char>, Char>
+
+fn main() {
+  var winners = Winners.new(
+    pair.of(grid.rotations_and_reflections(), recolor.permutations(['X', 'O'])),
+    pair.turn(_, _, grid.turn, recolor.turn_grid),
+    // Turning the board leaves its winner unchanged, and swapping the players swaps it.
+    pair.turn_value(_, _, _, grid.turn, symmap.unchanged, symmap.as_value(recolor.turn_item)),
+  )
+  winners.put(grid.from_lines(["XXX", "OO.", "..."]), 'X')
+
+  // The same position, a quarter turn clockwise and with the players swapped.
+  if winners.get(grid.from_lines([".XO", ".XO", "..O"])) is some(found) {
+    Console.print("{found.value} wins, in one of {found.form_count} forms")
+  }
+}
+```
+
+This prints `O wins, in one of 16 forms`. `pair.turn` takes each half's `turn_key`.
+`pair.turn_value` takes the first half's `turn_key`, and then each half's `turn_value`, since the
+second is given the key as the first half left it.
+
+**The halves have to give the same result in either order,** for keys and for values. Moving items
+and recoloring them do, but a grid's mirror and its rotations don't. `pair.of` can't tell, so call
+`check_laws` in your tests, which finds it.
+
+`pair.of` and `recolor.permutations` fail at once with `:too_large(max_size)`, a `group.SizeError`,
+if the group would have more transformations than their `max_size`. That's 10,000 by default.
+
 ## Your own transformations
 
 In `symmap/group`, `Group.of(transforms, compose)` takes the whole set, and refuses one that isn't
@@ -107,6 +179,10 @@ key. So `each` took about 70 ns an entry for an 8×8 grid and a cell, and 230 ns
 Making a group of your own composes every pair a few times, and twice more for each generator that
 it finds in your list. With two generators, that took 55 ms for 720 transformations and 2.2 s for
 5,040.
+
+Making a recoloring group or a paired group takes time roughly in proportion to its size. The grid's
+eight turns took 1 ms with six colors, and 8 ms with seven. Each call still tries every pair, so a
+lookup of an 8×8 grid took 2 µs with two colors, 0.8 ms with six and 6 ms with seven.
 
 ## What's proved
 
@@ -158,6 +234,13 @@ These are proved for groups of Ints.
   true, so it never refuses a real group.
 - A group from `generated_by` has all of its generators.
 
+These are proved for recolorings of Ints, and for pairs of any two groups of Ints.
+
+- Every recoloring group and paired group is a group, in the same sense.
+- A recoloring group's colors are exactly those that you list. It has each permutation of them once.
+- A paired group has exactly every pair, in the order given above, and composes them half by half.
+  It's refused exactly when it would be larger than `max_size`.
+
 ### Grids and rings
 
 These are proved for grids and lists of Ints, of any size.
@@ -170,17 +253,31 @@ These are proved for grids and lists of Ints, of any size.
 - A ring's group lists every rotation and then, if it has them, every reflection, by their steps.
 - Writing one cell of a grid changes no other.
 
+### Items that change
+
+These are proved with Ints as the items, labels and colors, and as a pair's halves, keys and values.
+
+- `turn_with` and `turn_overlay_with` move each item as `turn` does, and change it once by your
+  function. If that obeys the laws, so do they.
+- A direction that points from a cell to its neighbor still does after all three are turned. In a
+  turned grid of tiles, touching sides match exactly if they did before.
+- A turned Set has exactly the turned directions, and a tile's labels go where their sides'
+  directions do. Turning a direction, a Set of them or a tile obeys the laws.
+- A recoloring never changes an unlisted item, and never makes two different items the same.
+  Recoloring an item, a list, a grid or a grid of tiles obeys the laws.
+- If both halves obey the laws, and their order makes no difference, the pair obeys the laws.
+
 ### What's only checked or tested
 
 These are checked at run time, and panic: a cell that's off the grid in `Grid.at`, a list, overlay,
-position or second transformation that doesn't fit its ring, and `Group.inverse` of a transformation
-that isn't in the group.
+position or second transformation that doesn't fit its ring, `Group.inverse` of a transformation
+that isn't in the group, and composing recolorings of two different lists.
 
 No proof joins the map's rules to the ready-made actions. Instead, the tests compare maps of grids
-and rings, with Sets as their values, with a model that stores every orientation. They also fill
-maps with every small board and necklace, and check the known counts. If your own values can be
-equal without being identical, as Sets can, your `turn_value` has to keep equal values equal.
-Nothing checks that.
+and rings, with Sets as their values, and of rings with interchangeable colors, with a model that
+stores every orientation. They also fill maps with every small board and necklace, and check the
+known counts. If your own values can be equal without being identical, as Sets can, your
+`turn_value` has to keep equal values equal. Nothing checks that.
 
 The rest is only tested: which transformations each grid group has and in what order, that each
 ready-made group uses the `compose` that the laws are proved for, how grids and cells are ordered,
@@ -189,3 +286,8 @@ building grids and listing their rows and cells, that a grid with no cells turns
 your order and your `compose`, that a new map is empty and keeps your group and functions, `each`,
 that a NaN inside a larger value is refused, what a broken law names, and the text of each failure
 and of a ring's transformations.
+
+So are these: a recoloring group's order and its `max_size`, that recoloring a list or a grid
+changes each item or label as `turn_item` does, `as_value`, that `check_laws` finds halves whose
+order matters, how directions and tiles are ordered, and the text of directions, recolorings and
+pairs.
