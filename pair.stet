@@ -65,18 +65,10 @@ fn all_pairs<A: Key + Copy + Owned, B: Key + Copy + Owned>(
     result.has(both) == (firsts.has(both.first) and seconds.has(both.second))
   }
 
-  pairs = List.filled_by(firsts.size * seconds.size, at => Pair {
+  List.filled_by(firsts.size * seconds.size, at => Pair {
     first: firsts[at / seconds.size],
     second: seconds[at % seconds.size],
   })
-
-  prove lists_in_order(pairs, firsts, seconds)
-  prove every both in pairs { firsts.has(both.first) and seconds.has(both.second) }
-  prove every first in firsts {
-    every second in seconds { pairs.has(Pair { first, second }) }
-  }
-
-  pairs
 }
 
 fn compose<A: Owned, B: Owned>(

@@ -51,10 +51,14 @@ pub proof fn matching_tiles_still_match(
 
   index_splits(new_from.row, new_from.column, turned.height, turned.width)
   index_splits(new_to.row, new_to.column, turned.height, turned.width)
+
+  // Each tile moves with its cell.
   prove turn(transform, tiles).at(new_from) == tiles.at(from)
-  prove turn(transform, tiles).at(new_to) == tiles.at(to)
+    and turn(transform, tiles).at(new_to) == tiles.at(to)
+
+  // It's then turned where it lies.
   prove turned.at(new_from) == turn_tile(transform, tiles.at(from))
-  prove turned.at(new_to) == turn_tile(transform, tiles.at(to))
+    and turned.at(new_to) == turn_tile(transform, tiles.at(to))
 }
 
 pub proof fn directions_obey_laws(first: Transform, second: Transform, direction: Direction) {

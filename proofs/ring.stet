@@ -35,8 +35,6 @@ pub proof fn changing_lists_obey_laws(
     between = turn_position(inverse(second), items, at)
     from = turn_position(inverse(first), items, between)
     prove moves(first, from, between) and moves(second, between, at)
-    prove moves(compose(first, second), from, at)
-    prove once[between] == turn_item(first, items[from])
   }
 }
 
