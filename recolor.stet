@@ -37,7 +37,7 @@ pub fn permutations<Color: Key + Copy + Owned>(
   }
 
   claim if succeeds {
-    lists_permutations(result.transforms, result.identity.colors)
+    lists_permutations(result.transforms, result.identity.colors) and keeps_places(result.identity)
   }
 
   // The size is checked at each new color, so a long list is refused without being read to its end.
