@@ -1,12 +1,18 @@
 # Notes
 
 ## Open questions
-None.
+1. What should a merge do if the other map has the same type, but another group, `turn_key` or
+   `turn_value`? The ticket doesn't say, and taking its entries as they're filed would break rules
+   1, 4 and 6. For now, each is written to my map with the key and value that it was written with,
+   in the other's order of visiting. So:
+   - If one lacks a symmetry that its key has in my map, the whole merge is refused.
+   - Several that are one entry in my map count once, with the first's place and the last's value.
+   - One whose forms are several entries in my map brings only the one that has its written key.
 
 ## Rules that must always hold
 1. Keys that are related by a transformation share one entry, and unrelated keys never do.
 2. Reading with the key that I last wrote gives the very value that I wrote, bit for bit, whatever
-   `turn_value` does.
+   `turn_value` does. A merge counts as writing each entry as it was written to the other map.
 3. Reading with another form gives my value turned once, by a transformation that takes my key to
    that form. So if a key has no symmetry, reading with it turned gives exactly what turning my
    value once in that way gives, even where turning rounds.
@@ -23,11 +29,14 @@ None.
     tiles whose touching sides match still match.
 12. If both halves of a pair obey the laws, and their order makes no difference, the pair obeys the
     laws.
+13. A merge leaves the other map as it was.
+14. An entry of mine that a merge doesn't replace reads exactly as it did before.
+15. My map grows by exactly the number that a merge tells me.
 
 ## Other rules
 - `check_laws` is a call of its own, and no part of `put`.
 - A map holds rings of one size. A list of another size panics, and so does writing a position
-  that's off the ring.
+  that's off the ring. Merging in a ring of another size panics before it changes anything.
 - A transformation that's listed twice counts once. An empty set is refused, as it has no identity.
 - If a key is symmetric, several transformations reach its smallest form. A lookup reports the
   inverse of the first, in the group's order.
