@@ -35,6 +35,7 @@ tic-tac-toe in 765 entries, and shows a ring and a group of its own. Build it wi
 | `put(key, value)` | Files the entry under the key's smallest form, in place of any that was there. |
 | `get(key)` | Returns none, or the `value` in your orientation, the `transform` that turned the stored entry into yours, and your key's `form_count`. |
 | `has(key)`, `remove(key)` | Work on any form of the key. `remove` returns the value in your orientation. |
+| `merge(other)` | Brings in another map's entries, in place of any that you have for their keys, and returns how many were new. |
 | `size()`, `each(visit)` | Count and visit the entries. `each` gives the smallest form of a key, and the value for that form. |
 | `canonical(key)` | Returns any key's smallest form, and the transformations that reach it. |
 | `check_laws(key, value)` | Tests your own `turn_key` and `turn_value`. |

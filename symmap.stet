@@ -232,6 +232,25 @@ pub fn SymMap.remove(edit self, key: K) -> ignorable V? {
   @value_for(entry, home.key, @group.inverse(home.reached_by[0]), key)
 }
 
+// Brings in the other map's entries, each in place of any that's here for a form of its key, and
+// returns how many were new. Only a map with another group or other functions can be refused, and
+// that leaves this one as it was.
+pub fn SymMap.merge(edit self, other: SymMap<T, K, V>) -> ignorable Size fails PutError<T> {
+  size_before = @size()
+  for key, entry in @refile(other) { @filed[key] = entry }
+  @size() - size_before
+}
+
+// Returns the other map's entries as this one would file them, had they been written here.
+fn SymMap.refile(self, other: SymMap<T, K, V>) -> Map<K, Entry<V>> fails PutError<T> {
+  var refiled = SymMap.new(@group, @turn_key, @turn_value)
+  for smallest, entry in other.filed {
+    refiled.put(other.written_key(entry, smallest), entry.value)
+  }
+
+  refiled.filed
+}
+
 // Visits each entry once, with its key in its smallest form and its value turned to match. It stops
 // at the first call that fails.
 pub fn SymMap.each<T, K, V, E>(self, visit: fn(K, V) fails E) fails E {
@@ -247,10 +266,15 @@ fn SymMap.value_for(self, entry: Entry<V>, smallest: K, transform: T, asked: K) 
 
   // `turn_value` needs the written key, which has to be rebuilt unless it was the smallest form.
   if there == @group.identity { return @turn_value(direct, smallest, entry.value) }
-  written = @turn_key(@group.inverse(there), smallest)
+  written = @written_key(entry, smallest)
 
   // Even a symmetry that the value has could change its bits, as from -0.0 to 0.0.
   if written == asked { entry.value } else { @turn_value(direct, written, entry.value) }
+}
+
+// Rebuilds the key that an entry was written with, from its smallest form.
+fn SymMap.written_key(self, entry: Entry<V>, smallest: K) -> K {
+  @turn_key(@group.inverse(@group.transforms[entry.way_at]), smallest)
 }
 
 // Checks on one key and value that the identity changes neither, and that doing two transformations

@@ -1,4 +1,4 @@
-// Helpers that make keys, and fill a map with them.
+// Helpers that make keys, fill a map with them and list its entries.
 
 import symmap { SymMap }
 import symmap/grid { Grid, Tile }
@@ -27,6 +27,14 @@ pub fn count_entries<T: Key + Copy + Owned, K: Key + Ordered + Copy + Owned>(
   map.each((key, _) => forms += map.get(key)?.form_count else panic("it was just visited"))
   expect forms == keys.size
   map.size()
+}
+
+pub fn entries<T: Key + Copy + Owned, K: Key + Ordered + Copy + Owned, V: Equal + Copy + Owned>(
+  map: SymMap<T, K, V>,
+) -> List<(K, V)> {
+  var visited = List<(K, V)>()
+  map.each((key, value) => visited.push((key, value)))
+  visited
 }
 
 // The labels go clockwise from the top.

@@ -66,6 +66,16 @@ test "a value has to have a symmetry that needs both halves" {
   expect winners.get(board)?.value == '.'
 }
 
+test "a merged winner is recolored to match my board" {
+  var mine = positions<Char>(symmap.unchanged, symmap.as_value(recolor.turn_item))
+  var other = positions<Char>(symmap.unchanged, symmap.as_value(recolor.turn_item))
+  board = grid.from_lines([".XO", ".XO", "..O"])
+  mine.put(board, '.')
+  other.put(grid.from_lines(["XXX", "OO.", "..."]), 'X')
+  expect mine.merge(other) == 0
+  expect mine.get(board)?.value == 'O' and mine.get(board)?.form_count == 16
+}
+
 test "the second half may leave values unchanged" {
   var cells = positions<Cell>(grid.turn_cell, symmap.unchanged)
   cells.put(grid.from_lines(["XX.", "O.."]), Cell { row: 0, column: 2 })

@@ -3,6 +3,7 @@
 import symmap { Found, SymMap }
 import symmap/grid { Grid }
 import symmap/group { Group }
+import ./helpers { entries }
 
 type Players = keep | swap
 
@@ -21,14 +22,6 @@ fn turn_share(players: Players, _lead: Int, share: F64, total: F64) -> F64 {
 // Maps one player's lead to their share of a total, such as their chance of winning.
 fn shares_of(total: F64) -> SymMap<Players, Int, F64> {
   SymMap.new(Group<Players>.of([:keep, :swap], combine), turn_lead, turn_share(_, _, _, total))
-}
-
-fn entries<T: Key + Copy + Owned, K: Key + Ordered + Copy + Owned, V: Equal + Copy + Owned>(
-  map: SymMap<T, K, V>,
-) -> List<(K, V)> {
-  var visited = List<(K, V)>()
-  map.each((key, value) => visited.push((key, value)))
-  visited
 }
 
 test "a chance reads back exactly, and is turned once for the other player" {
@@ -52,6 +45,16 @@ test "the form that was written last is the one that reads back exactly" {
   chances.put(-5, 0.9)
   expect chances.size() == 1
   expect chances.get(-5)?.value == 0.9 and chances.get(5)?.value == 0.09999999999999998
+}
+
+test "a merge keeps each chance as it was written, in either map" {
+  var mine = shares_of(1.0), other = shares_of(1.0)
+  mine.put(3, 0.2)
+  mine.put(-5, 0.5)
+  other.put(5, 0.1)
+  expect mine.merge(other) == 0
+  expect mine.get(5)?.value == 0.1 and mine.get(-5)?.value == 0.9
+  expect mine.get(3)?.value == 0.2
 }
 
 test "a NaN is refused, and the chance that was there is removed as it was written" {
