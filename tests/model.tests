@@ -6,10 +6,11 @@ import symmap/group { Group }
 import symmap/pair
 import symmap/recolor
 import symmap/ring
+import ./helpers { entries }
 
 // A step names its key and its value by their bits. There are few, so that steps often meet.
 type Bits = Int where 0 <= it < 64
-type Step = put(Bits, Bits) | put_matching(Bits) | remove(Bits)
+type Step = put(Bits, Bits) | put_matching(Bits) | remove(Bits) | merge | swap_maps
 
 fn compare<T: Key + Copy + Owned, K: Key + Ordered + Copy + Owned, V: Equal + Copy + Owned>(
   symmetries: Group<T>,
@@ -20,6 +21,7 @@ fn compare<T: Key + Copy + Owned, K: Key + Ordered + Copy + Owned, V: Equal + Co
   steps: [Step],
 ) {
   var map = SymMap.new(symmetries, turn_key, turn_value), model = Map<K, V>()
+  var other = copy map, other_model = Map<K, V>()
   transforms = symmetries.transforms
   for step in steps {
     (key_bits, value_bits) = match step {
@@ -29,6 +31,19 @@ fn compare<T: Key + Copy + Owned, K: Key + Ordered + Copy + Owned, V: Equal + Co
       :remove(bits) => {
         expect map.remove(keys[bits]) == model.get(keys[bits])
         for transform in transforms { model.swap_remove(turn_key(transform, keys[bits])) }
+        continue
+      }
+      :merge => {
+        before = entries(map).map(((key, _)) => key)
+        added = entries(other).map(((key, _)) => key).filter(key => not model.has(key))
+        expect map.merge(other) == added.size
+        expect entries(map).map(((key, _)) => key) == before + added
+        for key, value in other_model { model[key] = value }
+        continue
+      }
+      :swap_maps => {
+        swap(edit map, edit other)
+        swap(edit model, edit other_model)
         continue
       }
     }
