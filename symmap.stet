@@ -237,8 +237,17 @@ pub fn SymMap.remove(edit self, key: K) -> ignorable V? {
 // that leaves this one as it was.
 pub fn SymMap.merge(edit self, other: SymMap<T, K, V>) -> ignorable Size fails PutError<T> {
   size_before = @size()
-  for key, entry in @refile(other) { @filed[key] = entry }
+  if @turns_like(other) { @file_all(other.filed) } else { @file_all(@refile(other)) }
   @size() - size_before
+}
+
+// Whether the other map's entries are already filed as this one would file them.
+fn SymMap.turns_like(self, other: SymMap<T, K, V>) -> Bool {
+  @group == other.group and @turn_key == other.turn_key and @turn_value == other.turn_value
+}
+
+fn SymMap.file_all(edit self, incoming: Map<K, Entry<V>>) {
+  for key, entry in incoming { @filed[key] = entry }
 }
 
 // Returns the other map's entries as this one would file them, had they been written here.
