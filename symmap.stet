@@ -236,6 +236,20 @@ pub fn SymMap.remove(edit self, key: K) -> ignorable V? {
 // returns how many were new. Only a map with another group or other functions can be refused, and
 // that leaves this one as it was.
 pub fn SymMap.merge(edit self, other: SymMap<T, K, V>) -> ignorable Size fails PutError<T> {
+  claim if succeeds { @size() == (old self).size() + result }
+  claim if fails { identical(self, old self) and not @turns_like(other) }
+  claim identical(self, SymMap { ..old self, filed: @filed })
+  claim if (old self).turns_like(other) { is_merged(old @filed, other.filed, @filed) }
+  claim if succeeds and not (old self).turns_like(other) {
+    every key: K {
+      if (old self).is_incoming(other, key) {
+        @filed.has(key)
+      } else {
+        identical(@filed.get(key), (old @filed).get(key))
+      }
+    }
+  }
+
   size_before = @size()
   if @turns_like(other) { @file_all(other.filed) } else { @file_all(@refile(other)) }
   @size() - size_before
@@ -247,17 +261,66 @@ fn SymMap.turns_like(self, other: SymMap<T, K, V>) -> Bool {
 }
 
 fn SymMap.file_all(edit self, incoming: Map<K, Entry<V>>) {
-  for key, entry in incoming { @filed[key] = entry }
+  proved require every _, entry in incoming { entry.way_at < @group.transforms.size }
+  claim identical(self, SymMap { ..old self, filed: @filed })
+  claim is_merged(old @filed, incoming, @filed)
+
+  for at in 0..incoming.size {
+    spec done = incoming.keys()[..at]
+
+    invariant @filed.keys() == (old @filed).keys() + done.filter(key => not (old @filed).has(key))
+    invariant every key: K {
+      identical(
+        @filed.get(key),
+        if done.has(key) { incoming.get(key) } else { (old @filed).get(key) },
+      )
+    }
+
+    prove incoming.keys()[..at + 1] == done + [incoming.key_at(at)]
+    prove not done.has(incoming.key_at(at))
+    prove @filed.has(incoming.key_at(at)) == (old @filed).has(incoming.key_at(at))
+    @filed[incoming.key_at(at)] = incoming.value_at(at)
+  }
 }
 
 // Returns the other map's entries as this one would file them, had they been written here.
 fn SymMap.refile(self, other: SymMap<T, K, V>) -> Map<K, Entry<V>> fails PutError<T> {
+  claim if succeeds {
+    every key: K { result.has(key) == @is_incoming(other, key) }
+  }
+
+  claim if succeeds {
+    every _, entry in result { entry.way_at < @group.transforms.size }
+  }
+
   var refiled = SymMap.new(@group, @turn_key, @turn_value)
   for smallest, entry in other.filed {
+    invariant identical(refiled, SymMap { ..self, filed: refiled.filed })
+    invariant every earlier, its_entry in other.filed {
+      _rest.has(earlier) or refiled.filed.has(@canonical(other.written_key(its_entry, earlier)).key)
+    }
+
     refiled.put(other.written_key(entry, smallest), entry.value)
   }
 
   refiled.filed
+}
+
+// Whether this map files one of the other's written keys under `key`.
+spec fn SymMap.is_incoming(self, other: SymMap<T, K, V>, key: K) -> Bool {
+  any smallest, entry in other.filed { @canonical(other.written_key(entry, smallest)).key == key }
+}
+
+// Incoming entries win. Those that were there keep their places, and new ones follow in order.
+spec fn is_merged<K: Key + Copy + Owned, V: Equal + Copy + Owned>(
+  before: Map<K, Entry<V>>,
+  incoming: Map<K, Entry<V>>,
+  after: Map<K, Entry<V>>,
+) -> Bool {
+  after.keys() == before.keys() + incoming.keys().filter(key => not before.has(key))
+    and every key: K {
+      identical(after.get(key), incoming.get(key) else before.get(key))
+    }
 }
 
 // Visits each entry once, with its key in its smallest form and its value turned to match. It stops
