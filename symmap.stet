@@ -233,14 +233,15 @@ pub fn SymMap.remove(edit self, key: K) -> ignorable V? {
 }
 
 // Brings in the other map's entries, each in place of any that's here for a form of its key, and
-// returns how many were new. Only a map with another group or other functions can be refused, and
-// that leaves this one as it was.
+// returns how many were new. Only a map that turns differently can be refused, and that leaves this
+// one as it was.
 pub fn SymMap.merge(edit self, other: SymMap<T, K, V>) -> ignorable Size fails PutError<T> {
   claim if succeeds { @size() == (old self).size() + result }
-  claim if fails { identical(self, old self) and not @turns_like(other) }
+  claim if fails { identical(self, old self) }
+
+  // Only the entries that the other map's keys belong to change.
   claim identical(self, SymMap { ..old self, filed: @filed })
-  claim if (old self).turns_like(other) { is_merged(old @filed, other.filed, @filed) }
-  claim if succeeds and not (old self).turns_like(other) {
+  claim if succeeds {
     every key: K {
       if (old self).is_incoming(other, key) {
         @filed.has(key)
@@ -251,13 +252,8 @@ pub fn SymMap.merge(edit self, other: SymMap<T, K, V>) -> ignorable Size fails P
   }
 
   size_before = @size()
-  if @turns_like(other) { @file_all(other.filed) } else { @file_all(@refile(other)) }
+  @file_all(@refile(other))
   @size() - size_before
-}
-
-// Whether the other map's entries are already filed as this one would file them.
-fn SymMap.turns_like(self, other: SymMap<T, K, V>) -> Bool {
-  @group == other.group and @turn_key == other.turn_key and @turn_value == other.turn_value
 }
 
 fn SymMap.file_all(edit self, incoming: Map<K, Entry<V>>) {
@@ -283,7 +279,9 @@ fn SymMap.file_all(edit self, incoming: Map<K, Entry<V>>) {
   }
 }
 
-// Returns the other map's entries as this one would file them, had they been written here.
+// Returns the other map's entries as this one would file them, had they been written here. They
+// can't just be copied, since a map of the same type may turn differently. It may even if its
+// functions are `==` to these, as when they hold equal Sets in different orders.
 fn SymMap.refile(self, other: SymMap<T, K, V>) -> Map<K, Entry<V>> fails PutError<T> {
   claim if succeeds {
     every key: K { result.has(key) == @is_incoming(other, key) }

@@ -133,6 +133,27 @@ test "an entry is filed by my turn_key" {
   expect_visits(mine, [("abc", 4), ("aab", 2)])
 }
 
+// Moves each bead's color along the palette.
+fn shift(transform: ring.Transform, beads: List<Char>, palette: Set<Char>) -> List<Char> {
+  beads.map(bead => {
+    at = palette.keys().find(bead) else panic("each bead is in the palette")
+    palette.key_at((at + transform.steps) % palette.size)
+  })
+}
+
+fn shifted_by(colors: Str) -> SymMap<ring.Transform, List<Char>, List<Char>> {
+  turn = shift(_, _, Set.of(colors.char_list()))
+  SymMap.new(ring.rotations(3), turn, symmap.as_value(turn))
+}
+
+test "functions that compare as equal may still turn differently" {
+  var mine = shifted_by("abc"), other = shifted_by("acb")
+  expect mine.turn_key == other.turn_key and mine.turn_value == other.turn_value
+  other.put(['b'], ['c'])
+  expect mine.merge(other) == 1
+  expect mine.get(['b'])?.value == ['c']
+}
+
 test "one value that lacks a symmetry in my map refuses the whole merge" {
   var other = each(
     Moves.new(grid.rotations(), grid.turn, grid.turn_cell),
