@@ -251,6 +251,10 @@ pub fn SymMap.merge(edit self, other: SymMap<T, K, V>) -> ignorable Size fails P
     }
   }
 
+  claim if (old self).would_file_alike(other) {
+    succeeds and is_merged(old @filed, other.filed, @filed)
+  }
+
   size_before = @size()
   @file_all(@refile(other))
   @size() - size_before
@@ -291,22 +295,46 @@ fn SymMap.refile(self, other: SymMap<T, K, V>) -> Map<K, Entry<V>> fails PutErro
     every _, entry in result { entry.way_at < @group.transforms.size }
   }
 
+  claim if @would_file_alike(other) {
+    succeeds and identical(result.entry_list(), other.filed.entry_list())
+  }
+
   var refiled = SymMap.new(@group, @turn_key, @turn_value)
-  for smallest, entry in other.filed {
+  for at in 0..other.filed.size {
     invariant identical(refiled, SymMap { ..self, filed: refiled.filed })
-    invariant every earlier, its_entry in other.filed {
-      _rest.has(earlier) or refiled.filed.has(@canonical(other.written_key(its_entry, earlier)).key)
+    invariant every done in other.filed.entry_list()[..at] {
+      refiled.filed.has(@canonical(other.written_key(done.value, done.key)).key)
     }
 
-    refiled.put(other.written_key(entry, smallest), entry.value)
+    invariant if @would_file_alike(other) {
+      identical(refiled.filed.entry_list(), other.filed.entry_list()[..at])
+    }
+
+    entry = other.filed.value_at(at)
+    refiled.put(other.written_key(entry, other.filed.key_at(at)), entry.value)
   }
 
   refiled.filed
 }
 
 // Whether this map files one of the other's written keys under `key`.
-spec fn SymMap.is_incoming(self, other: SymMap<T, K, V>, key: K) -> Bool {
+internal spec fn SymMap.is_incoming(self, other: SymMap<T, K, V>, key: K) -> Bool {
   any smallest, entry in other.filed { @canonical(other.written_key(entry, smallest)).key == key }
+}
+
+// Whether this map would accept each of the other's writes, and file it just as the other did.
+internal spec fn SymMap.would_file_alike(self, other: SymMap<T, K, V>) -> Bool {
+  every smallest, entry in other.filed {
+    written = other.written_key(entry, smallest)
+    home = @canonical(written)
+    back = @group.inverse(home.reached_by[0])
+    home.key == smallest
+      and @group.transforms.find(home.reached_by[0]) == entry.way_at
+      and entry.value == entry.value
+      and every way in home.reached_by {
+        @turn_value(@group.compose(way, back), written, entry.value) == entry.value
+      }
+  }
 }
 
 // Incoming entries win. Those that were there keep their places, and new ones follow in order.
