@@ -51,6 +51,15 @@ such as one that holds a NaN, whose symmetry can't be judged. Nothing else is re
 The failure's type includes the transformation's, so a function that writes to both a map of grids
 and a map of rings has to catch one of them.
 
+`book.merge(part)` writes each of the part's entries to the book, with the key and value that it was
+written with. A replaced entry keeps its place in the order of visiting, and new ones follow in the
+part's order. The part is left as it was, and the two maps stay separate.
+
+A part that turns just as the book does is never refused, if `turn_key` obeys the laws. One with
+another group or other functions is filed by the book's, so its entries may become one there, and
+each brings only the forms that the book relates to its written key. If `put` would refuse any of
+them, `merge` fails in the same way, and changes nothing.
+
 ## Ready-made transformations
 
 | | `symmap/grid` | `symmap/ring` |
@@ -177,6 +186,10 @@ An entry holds one key, one value and an index that says which form was written.
 another form turns the value once, and may turn the key once more, to give `turn_value` the written
 key. So `each` took about 70 ns an entry for an 8×8 grid and a cell, and 230 ns for 19×19.
 
+A merge costs one copy of the group, and a write for each of the part's entries, which it holds
+aside until all are accepted. Parts of ten 8×8 grids took about 5 µs each with a book of a thousand
+entries, and 7 µs with two million.
+
 Making a group of your own composes every pair a few times, and twice more for each generator that
 it finds in your list. With two generators, that took 55 ms for 720 transformations and 2.2 s for
 5,040.
@@ -224,6 +237,26 @@ If `turn_value` obeys them too, then after a write:
 `check_laws` is proved to pass exactly when the laws hold for the key and value that it's given.
 They then hold for every form of those two, which is all that the rules above ask of a key and its
 value. It says nothing about an unrelated key, or another value.
+
+### Merging
+
+These are proved for any two maps, with the same types as above.
+
+- A merge grows your map by exactly the number that it returns, and a refusal changes nothing.
+- After a merge, your map has an entry for each key that the other's entries were written with, and
+  any other entry reads exactly as it did before. †
+
+These are proved for a part with the very group and functions of its book, if `turn_key` obeys the
+laws for the keys that were written. The part may be filled by writes, removals and merges of other
+such parts.
+
+- The merge is never refused. A key then reads exactly as it does in the part, or if the part lacks
+  it, as it did before. †
+- The book's entries are stored in the same places, and new ones follow in the part's order. That
+  `each` visits them so is only tested.
+- Merging the part again brings nothing new. †
+
+The compiler ensures that a merge can't change the other map, and that the two share nothing.
 
 ### Groups
 
@@ -292,3 +325,6 @@ So are these: a recoloring group's order and its `max_size`, that recoloring a l
 changes each item or label as `turn_item` does, `as_value`, that `check_laws` finds halves whose
 order matters, how directions and tiles are ordered, and the text of directions, recolorings and
 pairs.
+
+For a merge of maps that turn differently, the values and order of the incoming entries, and when
+it's refused, are only tested.
