@@ -240,23 +240,24 @@ value. It says nothing about an unrelated key, or another value.
 
 ### Merging
 
-These are proved for any two maps, with the same types as above.
+These are proved for any two maps, with Ints as the transformations and keys, and F64s as values.
 
 - A merge grows your map by exactly the number that it returns, and a refusal changes nothing.
-- After a merge, your map has an entry for each key that the other's entries were written with, and
-  any other entry reads exactly as it did before. †
+- After a merge, your map has an entry for each incoming key, and any other entry reads exactly as
+  it did before. Each of the other map's entries brings one key, rebuilt from its smallest form.
+  That's only sure to be the key that was written if the other map's `turn_key` obeys the laws.
 
-These are proved for a part with the very group and functions of its book, if `turn_key` obeys the
-laws for the keys that were written. The part may be filled by writes, removals and merges of other
-such parts.
+More is proved if the part has the very same group and functions as the book, and `turn_key` obeys
+the laws. The part may have been filled by writes, removals and merges of other such parts.
 
 - The merge is never refused. A key then reads exactly as it does in the part, or if the part lacks
-  it, as it did before. †
+  it, as it did before.
 - The book's entries are stored in the same places, and new ones follow in the part's order. That
   `each` visits them so is only tested.
-- Merging the part again brings nothing new. †
+- Merging the part again brings nothing new.
 
-The compiler ensures that a merge can't change the other map, and that the two share nothing.
+The compiler ensures that a merge can't change the other map, and that a later change to one map
+never shows in the other.
 
 ### Groups
 
@@ -266,7 +267,7 @@ These are proved for groups of Ints.
   from both sides.
 - `Group.of` keeps exactly the transformations that you list. If it refuses them, its reason is
   true, so it never refuses a real group.
-- A group from `generated_by` has all of its generators.
+- If `generated_by` returns a group, that has all of the generators.
 
 These are proved for recolorings of Ints, and for pairs of any two groups of Ints.
 
@@ -279,8 +280,8 @@ These are proved for recolorings of Ints, and for pairs of any two groups of Int
 
 These are proved for grids and lists of Ints, of any size.
 
-- Every ready-made action obeys the laws: `turn`, `turn_cell`, `turn_cells`, `turn_position`,
-  `turn_positions` and both of the `turn_overlay`s.
+- `turn`, `turn_cell`, `turn_cells`, `turn_position`, `turn_positions` and `turn_overlay` all obey
+  the laws.
 - A cell or a position moves as its transformation's name says, and its item moves with it.
 - A turned Set has exactly the turned places, and equal Sets stay equal, whatever their order. An
   overlay turns as a key does.
@@ -307,24 +308,26 @@ These are checked at run time, and panic: a cell that's off the grid in `Grid.at
 position or second transformation that doesn't fit its ring, `Group.inverse` of a transformation
 that isn't in the group, and composing recolorings of two different lists.
 
-No proof joins the map's rules to the ready-made actions. Instead, the tests compare maps of grids
+No proof joins the map's rules to the ready-made functions. Instead, the tests compare maps of grids
 and rings, with Sets as their values, and of rings with interchangeable colors, with a model that
 stores every orientation. They also fill maps with every small board and necklace, and check the
 known counts. If your own values can be equal without being identical, as Sets can, your
 `turn_value` has to keep equal values equal. Nothing checks that.
 
-The rest is only tested: which transformations each grid group has and in what order, that each
-ready-made group uses the `compose` that the laws are proved for, how grids and cells are ordered,
-building grids and listing their rows and cells, that a grid with no cells turns at once, that
-`generated_by` finds the smallest group and in what order, its `max_size`, that `Group.of` keeps
-your order and your `compose`, that a new map is empty and keeps your group and functions, `each`,
-that a NaN inside a larger value is refused, what a broken law names, and the text of each failure
-and of a ring's transformations.
+The rest is only tested:
 
-So are these: a recoloring group's order and its `max_size`, that recoloring a list or a grid
-changes each item or label as `turn_item` does, `as_value`, that `check_laws` finds halves whose
-order matters, how directions and tiles are ordered, and the text of directions, recolorings and
-pairs.
-
-For a merge of maps that turn differently, the values and order of the incoming entries, and when
-it's refused, are only tested.
+- **The map:** that a new one is empty and keeps your group and functions, `each`, `as_value`, and
+  that a NaN inside a larger value is refused.
+- **A merge of maps that turn differently:** the values and order of the incoming entries, and when
+  it's refused.
+- **`check_laws`:** what a broken law names, and that it finds halves whose order matters.
+- **Your own groups:** that `Group.of` keeps your order and your `compose`, when `generated_by`
+  refuses, and that it finds the smallest group and in what order.
+- **Ready-made groups:** which transformations each grid group has and in what order, and that each
+  group uses the `compose` that the laws are proved for.
+- **Recolorings:** their group's order, when it's refused as too large, and that recoloring a list
+  or a grid changes each item or label as `turn_item` does.
+- **Pairs:** that a key or a value is turned by both halves, the first and then the second.
+- **Grids:** building them, listing their rows and cells, and that one with no cells turns at once.
+- **Order and text:** how grids, cells, directions and tiles are ordered, and the text of failures,
+  directions, recolorings, pairs and a ring's transformations.
