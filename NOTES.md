@@ -32,6 +32,9 @@
 13. A merge leaves the other map as it was.
 14. An entry of mine that a merge doesn't replace reads exactly as it did before.
 15. My map grows by exactly the number that a merge tells me.
+16. A merge's time follows the part's entries. It doesn't grow with the book, or with the data that
+    my turning holds.
+17. A refused merge changes nothing.
 
 ## Other rules
 - `check_laws` is a call of its own, and no part of `put`.

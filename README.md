@@ -186,9 +186,10 @@ An entry holds one key, one value and an index that says which form was written.
 another form turns the value once, and may turn the key once more, to give `turn_value` the written
 key. So `each` took about 70 ns an entry for an 8×8 grid and a cell, and 230 ns for 19×19.
 
-A merge costs one copy of the group, and a write for each of the part's entries, which it holds
-aside until all are accepted. Parts of ten 8×8 grids took about 5 µs each with a book of a thousand
-entries, and 7 µs with two million.
+A merge costs about a write for each of the part's entries, which it holds aside until all are
+accepted. It doesn't copy the group, your functions or any table that they hold. Parts of ten 8×8
+grids took about 5 µs each with a book of a thousand entries, and 7 µs with two million. If you
+merge a map into itself, Stet copies all of it before the call.
 
 Making a group of your own composes every pair a few times, and twice more for each generator that
 it finds in your list. With two generators, that took 55 ms for 720 transformations and 2.2 s for
@@ -320,6 +321,8 @@ The rest is only tested:
   that a NaN inside a larger value is refused.
 - **A merge of maps that turn differently:** the values and order of the incoming entries, and when
   it's refused.
+- **Cost:** that a call on a map allocates no more if its functions hold a table, nor a merge if the
+  book is larger, and that small merges take at most three times as long as a loop of writes.
 - **`check_laws`:** what a broken law names, and that it finds halves whose order matters.
 - **Your own groups:** that `Group.of` keeps your order and your `compose`, when `generated_by`
   refuses, and that it finds the smallest group and in what order.

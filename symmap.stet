@@ -173,6 +173,18 @@ pub fn SymMap.put(edit self, key: K, value: V) fails PutError<T> {
     other == (old self).canonical(key).key or identical(@filed.get(other), (old @filed).get(other))
   }
 
+  (smallest, entry) = @filing(key, value)
+  @filed.put(smallest, entry)
+}
+
+// Returns where a write would be filed and its entry, or fails if it would be refused.
+inline fn SymMap.filing(self, key: K, value: V) -> (K, Entry<V>) fails PutError<T> {
+  claim if succeeds {
+    result.0 == @canonical(key).key
+      and identical(result.1.value, value)
+      and @group.transforms.get(result.1.way_at) == @canonical(key).reached_by[0]
+  }
+
   home = @canonical(key)
   if value != value { fail :not_equal_to_itself }
 
@@ -185,7 +197,7 @@ pub fn SymMap.put(edit self, key: K, value: V) fails PutError<T> {
   }
 
   way_at = @group.transforms.find(home.reached_by[0]) else panic("each way is in the group")
-  @filed.put(home.key, Entry { value, way_at })
+  (home.key, Entry { value, way_at })
 }
 
 // Finds the entry for any form of this key, and turns its value to match.
@@ -299,22 +311,25 @@ fn SymMap.refile(self, other: SymMap<T, K, V>) -> Map<K, Entry<V>> fails PutErro
     succeeds and identical(result.entry_list(), other.filed.entry_list())
   }
 
-  var refiled = SymMap.new(@group, @turn_key, @turn_value)
+  // This isn't a SymMap, which would need copies of the functions and of any tables that they hold.
+  var refiled = Map<K, Entry<V>>()
   for at in 0..other.filed.size {
-    invariant identical(refiled, SymMap { ..self, filed: refiled.filed })
+    invariant every _, done in refiled { done.way_at < @group.transforms.size }
+    invariant every key, _ in refiled { @is_incoming(other, key) }
     invariant every done in other.filed.entry_list()[..at] {
-      refiled.filed.has(@canonical(other.written_key(done.value, done.key)).key)
+      refiled.has(@canonical(other.written_key(done.value, done.key)).key)
     }
 
     invariant if @would_file_alike(other) {
-      identical(refiled.filed.entry_list(), other.filed.entry_list()[..at])
+      identical(refiled.entry_list(), other.filed.entry_list()[..at])
     }
 
-    entry = other.filed.value_at(at)
-    refiled.put(other.written_key(entry, other.filed.key_at(at)), entry.value)
+    theirs = other.filed.value_at(at)
+    (smallest, entry) = @filing(other.written_key(theirs, other.filed.key_at(at)), theirs.value)
+    refiled[smallest] = entry
   }
 
-  refiled.filed
+  refiled
 }
 
 // Whether this map files one of the other's written keys under `key`.
