@@ -145,7 +145,7 @@ pub fn Group.of(listed: [T], take compose: fn(T, T) -> T) -> Group<T> fails Grou
 
 // Two names for one transformation, such as half a turn each way, would make a key's count of forms
 // wrong. They show by giving the same result when a third transformation follows them.
-fn check_no_two_alike<T: Key + Copy + Owned>(transforms: [T], take compose: fn(T, T) -> T)
+fn check_no_two_alike<T: Key + Copy + Owned>(transforms: [T], compose: fn(T, T) -> T)
     fails GroupError<T> {
   proved require transforms.all_distinct(transform => transform)
   claim if succeeds {
@@ -185,11 +185,8 @@ fn check_no_two_alike<T: Key + Copy + Owned>(transforms: [T], take compose: fn(T
 //
 // This is Light's test. If two transformations associate, so does their composition, so only a set
 // of generators has to be tried in the middle. Each of those at least doubles what's settled.
-fn check_associative<T: Key + Copy + Owned>(
-  transforms: [T],
-  identity: T,
-  take compose: fn(T, T) -> T,
-) fails GroupError<T> {
+fn check_associative<T: Key + Copy + Owned>(transforms: [T], identity: T, compose: fn(T, T) -> T)
+    fails GroupError<T> {
   proved require transforms.has(identity) and is_identity(transforms, compose, identity)
   proved require every first in transforms {
     every second in transforms { transforms.has(compose(first, second)) }
@@ -227,7 +224,7 @@ fn check_associative<T: Key + Copy + Owned>(
   }
 }
 
-fn check_middle<T: Key + Copy + Owned>(transforms: [T], take compose: fn(T, T) -> T, middle: T)
+fn check_middle<T: Key + Copy + Owned>(transforms: [T], compose: fn(T, T) -> T, middle: T)
     fails GroupError<T> {
   claim if succeeds { associates(transforms, compose, middle) }
   claim if fails {

@@ -89,3 +89,12 @@ fn bytes_to_merge(book_size: Size, incoming: Words) -> Int {
 test "a merge allocates no more for a larger book" (incoming: Words) {
   expect bytes_to_merge(200, incoming) == bytes_to_merge(0, incoming)
 }
+
+fn bytes_to_make_group(table: List<Int>) -> Int {
+  sim.bytes_allocated(() => { _ = two_ways(table) })
+}
+
+test "making a group copies a table in its compose once, for the group to keep" {
+  table = List.filled(1_000, 0)
+  expect bytes_to_make_group(table) - bytes_to_make_group([]) == 8 * table.size
+}
