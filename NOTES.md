@@ -35,6 +35,7 @@
 16. A merge's time follows the part's entries. It doesn't grow with the book, or with the data that
     my turning holds.
 17. A refused merge changes nothing.
+18. Lines that differ only by U+FE0E or U+FE0F make the same grid, or fail in the same way.
 
 ## Other rules
 - `check_laws` is a call of its own, and no part of `put`.

@@ -76,6 +76,11 @@ For a value with no orientation, such as a score, pass `symmap.unchanged`.
 A key's items have to be Ordered, and Stet's variants and optionals aren't. So for a board of your
 own `type Stone = empty | black | white`, fill the grid with `Int(stone)`.
 
+`grid.from_lines` makes one cell of each character, except for the invisible U+FE0E and U+FE0F that
+often follow a pasted ⚫ or ⚪. Those make no cell, wherever they stand, and don't count toward a
+line's length. A symbol of several other characters, such as a flag, is still several cells. A grid
+that's made in any other way, as by `Grid.from_rows`, keeps every item.
+
 ## Items that turn
 
 `turn` and `turn_overlay` only move items. If yours change too, as pipes do, write
@@ -331,6 +336,7 @@ The rest is only tested:
 - **Recolorings:** their group's order, when it's refused as too large, and that recoloring a list
   or a grid changes each item or label as `turn_item` does.
 - **Pairs:** that a key or a value is turned by both halves, the first and then the second.
-- **Grids:** building them, listing their rows and cells, and that one with no cells turns at once.
+- **Grids:** building them, including which characters of a line make cells, listing their rows and
+  cells, and that one with no cells turns at once.
 - **Order and text:** how grids, cells, directions and tiles are ordered, and the text of failures,
   directions, recolorings, pairs and a ring's transformations.

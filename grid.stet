@@ -100,9 +100,18 @@ pub fn Grid.from_rows(rows: [List<Item>]) -> Grid<Item> fails Ragged {
   Grid { height: rows.size, width, items }
 }
 
-// Makes a grid of characters, as in `from_lines(["#.", "##"])`.
-pub fn from_lines(lines: [Str]) -> Grid<Char> fails Ragged {
-  Grid.from_rows(lines.map(line => line.char_list()))
+// Makes a grid of characters, as in `from_lines(["#.", "##"])`. U+FE0E and U+FE0F make no cell,
+// since they're invisible, and often come with a pasted emoji.
+pub fn from_lines(lines: [Str]) -> Grid<Char> fails Ragged { Grid.from_rows(lines.map(row_of)) }
+
+fn row_of(line: Str) -> List<Char> {
+  var row = List<Char>()
+  row.reserve(line.size)
+  for item in line.chars {
+    if item != '\u{fe0e}' and item != '\u{fe0f}' { row.push(item) }
+  }
+
+  row
 }
 
 // Returns the item itself, so that `board.at(cell) = 'X'` changes the grid.
