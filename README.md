@@ -38,7 +38,7 @@ tic-tac-toe in 765 entries, and shows a ring and a group of its own. Build it wi
 | `merge(other)` | Brings in another map's entries, in place of any that you have for their keys, and returns how many were new. |
 | `size()`, `each(visit)` | Count and visit the entries. `each` gives the smallest form of a key, and the value for that form. |
 | `canonical(key)` | Returns any key's smallest form, and the transformations that reach it. |
-| `check_laws(key, value)` | Tests your own `turn_key` and `turn_value`. |
+| `check_laws(key, value)` | Tests your `turn_key` and `turn_value` on the forms of [one key and value](#checking-the-laws). |
 
 An entry keeps its value as you wrote it. Reading with the form of the key that you last wrote gives
 that value, bit for bit. Any other form gives it turned once, by a transformation that takes the
@@ -148,7 +148,8 @@ second is given the key as the first half left it.
 
 **The halves have to give the same result in either order,** for keys and for values. Moving items
 and recoloring them do, but a grid's mirror and its rotations don't. `pair.of` can't tell, so call
-`check_laws` in your tests, which finds it.
+`check_laws` in your tests. A pass speaks only for the forms of your key and value, and a symmetric
+key can hide a broken law, so [choose a key with no symmetry](#checking-the-laws).
 
 `pair.of` and `recolor.permutations` fail at once with `:too_large(max_size)`, a `group.SizeError`,
 if the group would have more transformations than their `max_size`. That's 10,000 by default.
@@ -162,7 +163,23 @@ closed or associative, lacks an identity or an inverse, or has two names for one
 
 Then write `turn_key(transform, key)` and `turn_value(transform, key, value)`. They have to obey two
 **laws**: the identity changes nothing, and doing two transformations is the same as doing their
-composition. The map doesn't check these as it runs, so call `check_laws` in your tests.
+composition. The map doesn't check these as it runs, so test them as the next section says.
+
+## Checking the laws
+
+Call `check_laws(key, value)` in your tests. **A pass speaks only for the forms of that key and
+value, and a symmetric key can hide a broken law.** The grid's mirror paired with its rotations gives
+wrong answers, yet passes for `XO.` / `...` / `.OX` and the center cell, which a half turn leaves as
+they are.
+
+- **Choose a key with no symmetry.** If your group only moves items, make them all different, as in
+  `abc` / `def`. If it recolors too, a recoloring may undo a turn, so use every color, in a lopsided
+  shape among items that never change. For the colors a, b and c, `abc` / `a..` / `...` will do.
+- **To tell that yours has none,** expect `map.canonical(key).reached_by.size` to be 1. It then has
+  as many forms as the group has transformations, which a lookup's `form_count` shows too.
+- **Choose a value that turning changes,** such as a corner cell and not the center.
+- **Try several keys,** with each shape and kind of item that your functions treat differently. Even
+  a key with no symmetry says nothing about an unrelated one.
 
 ## Values whose turning rounds
 
@@ -328,7 +345,8 @@ The rest is only tested:
   it's refused.
 - **Cost:** that a call on a map allocates no more if its functions hold a table, nor a merge if the
   book is larger, and that small merges take at most three times as long as a loop of writes.
-- **`check_laws`:** what a broken law names, and that it finds halves whose order matters.
+- **`check_laws`:** what a broken law names, and that the keys suggested above show that the order
+  of the grid's mirror and rotations matters.
 - **Your own groups:** that `Group.of` keeps your order and your `compose`, when `generated_by`
   refuses, and that it finds the smallest group and in what order.
 - **Ready-made groups:** which transformations each grid group has and in what order, and that each

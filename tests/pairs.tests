@@ -157,3 +157,21 @@ test "check_laws finds halves whose order matters, to the key or only to the val
     column: 0,
   }) fails :value_composes_wrongly(_, _)
 }
+
+// The rest follow README.md's advice on checking the laws.
+
+test "a symmetric key can hide halves whose order matters" {
+  cells = turned_twice(grid.mirror(), grid.rotations())
+  board = grid.from_lines(["XO.", "...", ".OX"])
+  expect cells.canonical(board).reached_by.size == 2
+  expect cells.check_laws(board, Cell { row: 1, column: 1 }) succeeds
+}
+
+test "the suggested keys have no symmetry, and show those halves with any cell" {
+  cells = turned_twice(grid.mirror(), grid.rotations())
+  board = each(grid.from_lines(["abc", "def"]), grid.from_lines(["abc", "a..", "..."]))
+  expect cells.canonical(board).reached_by.size == 1
+  for cell in board.cells() {
+    expect cells.check_laws(board, cell) fails :key_composes_wrongly(_, _)
+  }
+}
