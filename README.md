@@ -181,6 +181,27 @@ they are.
 - **Try several keys,** with each shape and kind of item that your functions treat differently. Even
   a key with no symmetry says nothing about an unrelated one.
 
+The check tries every two transformations, so its [cost](#cost) grows with the square of the group's
+size. With the grid's eight turns and six colors, an ordinary test runs out of steps. So give the
+same functions a group with fewer colors:
+
+```stet
+test "my turning obeys the laws with three of my colors" {
+  moves = SymMap<Pair<grid.Transform, Recoloring<Char>>, Grid<Char>, Cell>.new(
+    pair.of(grid.rotations_and_reflections(), recolor.permutations(['a', 'b', 'c'])),
+    pair.turn(_, _, grid.turn, recolor.turn_grid),
+    pair.turn_value(_, _, _, grid.turn, grid.turn_cell, symmap.unchanged),
+  )
+  board = grid.from_lines(["abc", "a..", "..."])
+  expect moves.canonical(board).reached_by.size == 1
+  expect moves.check_laws(board, Cell { row: 0, column: 1 }) succeeds
+}
+```
+
+**That leaves unchecked every recoloring that moves one of your other colors,** alone or with a turn.
+So it misses a fault that only those colors show, or that needs more than three at once. To check
+the whole group, use a built program, or begin the test with a limit such as `set_time_limit(10m)`.
+
 ## Values whose turning rounds
 
 A `turn_value` may round, as `1.0 - p` does. Values are compared by `==`, with no tolerance, which
@@ -200,9 +221,14 @@ Decimals, or floats that you first round to a binary fraction, such as a multipl
 
 ## Cost
 
-A call that takes a key turns it once for each transformation. With all the rotations and
-reflections of a key made of bytes, that took about 0.4 µs for an 8×8 grid, 1.5 µs for 19×19, 0.5 µs
-for a ring of 16, 50 µs for 1,000 and a second for 100,000.
+`put`, `get`, `has`, `remove` and `canonical` turn their key once for each transformation. With all
+the rotations and reflections of a key made of bytes, that took about 0.4 µs for an 8×8 grid, 1.5 µs
+for 19×19, 0.5 µs for a ring of 16, 50 µs for 1,000 and a second for 100,000.
+
+With n transformations, `check_laws` composes n² pairs of them, and turns both the key and the value
+twice for each. The grid's eight turns and three colors make 48 transformations and 2,304 pairs. Six
+colors make 5,760 and 33 million. For a 3×3 grid and a cell in a built program, those took about
+0.5 ms and 7 s, and a larger key takes longer.
 
 An entry holds one key, one value and an index that says which form was written. Reading it in
 another form turns the value once, and may turn the key once more, to give `turn_value` the written

@@ -391,9 +391,9 @@ fn SymMap.written_key(self, entry: Entry<V>, smallest: K) -> K {
 }
 
 // Checks on one key and value that the identity changes neither, and that doing two transformations
-// is the same as doing their composition. It tries every pair, so it's meant for the tests of your
-// own `turn_key` and `turn_value`. A pass speaks only for the forms of this key and value, and a
-// symmetric key can hide a broken law.
+// is the same as doing their composition. It's meant for the tests of your own `turn_key` and
+// `turn_value`, and tries every pair, so its cost grows with the square of the group's size. A pass
+// speaks only for the forms of this key and value, and a symmetric key can hide a broken law.
 pub fn SymMap.check_laws(self, key: K, value: V) fails BrokenLaw<T> {
   claim succeeds == (@key_obeys_laws(key) and @value_obeys_laws(key, value))
 

@@ -175,3 +175,17 @@ test "the suggested keys have no symmetry, and show those halves with any cell" 
     expect cells.check_laws(board, cell) fails :key_composes_wrongly(_, _)
   }
 }
+
+test "the eight turns with three colors are checked with no added time" {
+  var moves = Positions<Cell>.new(
+    pair.of(grid.rotations_and_reflections(), recolor.permutations(['a', 'b', 'c'])),
+    pair.turn(_, _, grid.turn, recolor.turn_grid),
+    pair.turn_value(_, _, _, grid.turn, grid.turn_cell, symmap.unchanged),
+  )
+  board = grid.from_lines(["abc", "a..", "..."])
+  expect moves.canonical(board).reached_by.size == 1
+  expect moves.check_laws(board, Cell { row: 0, column: 1 }) succeeds
+
+  moves.put(board, Cell { row: 0, column: 1 })
+  expect moves.get(board)?.form_count == 48 and moves.group.transforms.size == 48
+}
