@@ -1,13 +1,7 @@
 # Notes
 
 ## Open questions
-1. What should a merge do if the other map has the same type, but another group, `turn_key` or
-   `turn_value`? The ticket doesn't say, and taking its entries as they're filed would break rules
-   1, 4 and 6. For now, each is written to my map with the key and value that it was written with,
-   in the other's order of visiting. So:
-   - If one lacks a symmetry that its key has in my map, the whole merge is refused.
-   - Several that are one entry in my map count once, with the first's place and the last's value.
-   - One whose forms are several entries in my map brings only the one that has its written key.
+None.
 
 ## Rules that must always hold
 1. Keys that are related by a transformation share one entry, and unrelated keys never do.
@@ -36,6 +30,11 @@
     my turning holds.
 17. A refused merge changes nothing.
 18. Lines that differ only by U+FE0E or U+FE0F make the same grid, or fail in the same way.
+19. If the other map has another group, `turn_key` or `turn_value`, a merge writes each of its entries
+    to my map with the key and value that it was written with, in the other's order of visiting. So:
+    - If one lacks a symmetry that its key has in my map, the whole merge is refused.
+    - Several that are one entry in my map count once, with the first's place and the last's value.
+    - One whose forms are several entries in my map brings only the one that has its written key.
 
 ## Other rules
 - `check_laws` is a call of its own, and no part of `put`.

@@ -56,9 +56,10 @@ written with. A replaced entry keeps its place in the order of visiting, and new
 part's order. The part is left as it was, and the two maps stay separate.
 
 A part that turns just as the book does is never refused, if `turn_key` obeys the laws. One with
-another group or other functions is filed by the book's, so its entries may become one there, and
-each brings only the forms that the book relates to its written key. If `put` would refuse any of
-them, `merge` fails in the same way, and changes nothing.
+another group or other functions is filed by the book's, so each entry brings only the forms that the
+book relates to its written key. If several become one there, the last one's value wins, in the
+part's order of visiting. If `put` would refuse any of them, `merge` fails in the same way, and
+changes nothing. Merging in a ring of another size panics.
 
 ## Ready-made transformations
 

@@ -124,6 +124,12 @@ test "entries that only my group relates count once, and the last one's value is
   }
 }
 
+test "a ring and its reflection become one entry, with the later one's value" {
+  var mine = Numbers.new(ring.rotations_and_reflections(3), ring.turn, symmap.unchanged)
+  expect mine.merge(numbers(3, [("abc", 1), ("acb", 2)])) == 1
+  expect mine.get("abc".char_list())?.value == 2
+}
+
 fn stay(_transform: ring.Transform, beads: List<Char>) -> List<Char> { beads }
 
 test "an entry is filed by my turn_key" {
