@@ -30,8 +30,8 @@ None.
     my turning holds.
 17. A refused merge changes nothing.
 18. Lines that differ only by U+FE0E or U+FE0F make the same grid, or fail in the same way.
-19. If the other map has another group, `turn_key` or `turn_value`, a merge writes each of its entries
-    to my map with the key and value that it was written with, in the other's order of visiting. So:
+19. If the other map has another group, `turn_key` or `turn_value`, a merge writes each of its
+    entries to my map, in its order of visiting, with the key and value that it was written with:
     - If one lacks a symmetry that its key has in my map, the whole merge is refused.
     - Several that are one entry in my map count once, with the first's place and the last's value.
     - One whose forms are several entries in my map brings only the one that has its written key.

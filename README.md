@@ -56,8 +56,8 @@ written with. A replaced entry keeps its place in the order of visiting, and new
 part's order. The part is left as it was, and the two maps stay separate.
 
 A part that turns just as the book does is never refused, if `turn_key` obeys the laws. One with
-another group or other functions is filed by the book's, so each entry brings only the forms that the
-book relates to its written key. If several become one there, the last one's value wins, in the
+another group or other functions is filed by the book's, so each entry brings only the forms that
+the book relates to its written key. If several become one there, the last one's value wins, in the
 part's order of visiting. If `put` would refuse any of them, `merge` fails in the same way, and
 changes nothing. Merging in a ring of another size panics.
 
@@ -169,13 +169,14 @@ composition. The map doesn't check these as it runs, so test them as the next se
 ## Checking the laws
 
 Call `check_laws(key, value)` in your tests. **A pass speaks only for the forms of that key and
-value, and a symmetric key can hide a broken law.** The grid's mirror paired with its rotations gives
-wrong answers, yet passes for `XO.` / `...` / `.OX` and the center cell, which a half turn leaves as
-they are.
+value, and a symmetric key can hide a broken law.** The grid's mirror paired with its rotations
+gives wrong answers, yet passes for `XO.` / `...` / `.OX` and the center cell, which a half turn
+leaves as they are.
 
-- **Choose a key with no symmetry.** If your group only moves items, make them all different, as in
-  `abc` / `def`. If it recolors too, a recoloring may undo a turn, so use every color, in a lopsided
-  shape among items that never change. For the colors a, b and c, `abc` / `a..` / `...` will do.
+- **Choose a key with no symmetry.** If your group only moves items, make them all different, and
+  give a grid at least two rows and two columns, as in `abc` / `def`. If it recolors too, a
+  recoloring may undo a turn, so use every color, in a lopsided shape among items that never change.
+  For the colors a, b and c, `abc` / `a..` / `...` will do.
 - **To tell that yours has none,** expect `map.canonical(key).reached_by.size` to be 1. It then has
   as many forms as the group has transformations, which a lookup's `form_count` shows too.
 - **Choose a value that turning changes,** such as a corner cell and not the center.
@@ -199,9 +200,10 @@ test "my turning obeys the laws with three of my colors" {
 }
 ```
 
-**That leaves unchecked every recoloring that moves one of your other colors,** alone or with a turn.
-So it misses a fault that only those colors show, or that needs more than three at once. To check
-the whole group, use a built program, or begin the test with a limit such as `set_time_limit(10m)`.
+**That leaves unchecked every recoloring that moves one of your other colors,** alone or with a
+turn. So it misses a fault that only those colors show, or that needs more than three at once. To
+check the whole group, use a built program, or begin the test with a limit such as
+`set_time_limit(10m)`.
 
 ## Values whose turning rounds
 
