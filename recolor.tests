@@ -67,6 +67,15 @@ test "a recoloring belongs to its own list of colors" {
   expect tasks.isolated(() => compose(one.identity, other.identity)) fails tasks.StopReport(_)
 }
 
+test "the same colors in another order are another list" {
+  (one, other) = (permutations(['X', 'O']), permutations(['O', 'X']))
+  (one_swap, other_swap) = (one.transforms[1], other.transforms[1])
+  expect "{one_swap}" == "recolor(X to O, O to X)" and "{other_swap}" == "recolor(O to X, X to O)"
+  expect not one.has(other_swap)
+  sim.allow_panics(1)
+  expect tasks.isolated(() => compose(one_swap, other_swap)) fails tasks.StopReport(_)
+}
+
 test "a grid, and the labels in a grid of tiles, are recolored where they lie" {
   shift = permutations(['a', 'b', 'c']).transforms[3]
   expect turn_grid(shift, grid.from_lines(["ab.", "cca"])) == grid.from_lines(["bc.", "aab"])

@@ -1,10 +1,12 @@
-// Which form of a key is stored, and which transformation a lookup reports. Users can see both, and
-// may have saved them, so these answers are written out and not taken from `<` or a group's list.
+// Which form of a key is stored, in what order entries are visited, and which transformation a
+// lookup reports. Users can see these, and may have saved them, so the answers are written out and
+// not taken from `<` or a group's list.
 
 import symmap { SymMap }
 import symmap/grid { Cell, Grid }
 import symmap/group { Group }
 import symmap/ring
+import ./helpers { expect_visits }
 
 fn tiles(symmetries: Group<grid.Transform>) -> SymMap<grid.Transform, Grid<Char>, Int> {
   SymMap.new(symmetries, grid.turn, symmap.unchanged)
@@ -49,4 +51,15 @@ test "a symmetric ring's lookup undoes the shortest rotation, though a reflectio
   map.put("aabaab".char_list(), 1)
   expect map.get("abaaba".char_list())?.transform == ring.Transform { size: 6, steps: 5 }
   expect map.get("aabaab".char_list())?.transform == ring.Transform { size: 6, steps: 0 }
+}
+
+test "a removal moves the last entry into the gap, and a write keeps its place or goes last" {
+  var map = necklaces(ring.rotations(3))
+  for at, beads in ["aab", "abb", "abc", "acb"] { map.put(beads.char_list(), at + 1) }
+  expect map.remove("baa".char_list()) == 1
+  expect_visits(map, [("acb", 4), ("abb", 2), ("abc", 3)])
+
+  map.put("bab".char_list(), 5)
+  map.put("aba".char_list(), 6)
+  expect_visits(map, [("acb", 4), ("abb", 5), ("abc", 3), ("aab", 6)])
 }

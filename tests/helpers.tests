@@ -3,6 +3,7 @@
 import symmap { SymMap }
 import symmap/grid { Grid, Tile }
 import symmap/group { Group }
+import symmap/ring
 
 // Lists every sequence of this many of the items.
 pub fn sequences<Item: Copy + Owned>(items: [Item], size: Size) -> List<List<Item>> {
@@ -35,6 +36,11 @@ pub fn entries<T: Key + Copy + Owned, K: Key + Ordered + Copy + Owned, V: Equal 
   var visited = List<(K, V)>()
   map.each((key, value) => visited.push((key, value)))
   visited
+}
+
+// Each expected entry has its ring written as text.
+pub fn expect_visits(map: SymMap<ring.Transform, List<Char>, Int>, expected: [(Text, Int)]) {
+  expect entries(map) == expected.map(((beads, number)) => (beads.char_list(), number))
 }
 
 // The labels go clockwise from the top.

@@ -6,7 +6,7 @@ import tasks
 import symmap/grid { Cell, Grid }
 import symmap/group { Group }
 import symmap/ring
-import ./helpers { entries, sequences }
+import ./helpers { entries, expect_visits, sequences }
 
 type Moves = SymMap<grid.Transform, Grid<Char>, Cell>
 type Numbers = SymMap<ring.Transform, List<Char>, Int>
@@ -27,10 +27,6 @@ fn numbers(size: ring.RingSize, writes: [(Text, Int)]) -> Numbers {
 
 fn my_numbers() -> Numbers { numbers(3, [("cab", 1), ("baa", 2)]) }
 fn other_numbers() -> Numbers { numbers(3, [("cba", 3), ("bca", 4), ("bab", 5)]) }
-
-fn expect_visits(map: Numbers, expected: [(Text, Int)]) {
-  expect entries(map) == expected.map(((beads, number)) => (beads.char_list(), number))
-}
 
 test "a new entry comes in, and my own and the other map stay as they were" {
   other_board = grid.from_lines(["XO.", "...", "..."])
@@ -128,6 +124,14 @@ test "a ring and its reflection become one entry, with the later one's value" {
   var mine = Numbers.new(ring.rotations_and_reflections(3), ring.turn, symmap.unchanged)
   expect mine.merge(numbers(3, [("abc", 1), ("acb", 2)])) == 1
   expect mine.get("abc".char_list())?.value == 2
+}
+
+test "the value that's kept is the last that the part visits, and not the last that was written" {
+  var part = numbers(3, [("aab", 9), ("abc", 1), ("acb", 2)])
+  part.remove("aab".char_list())
+  var book = Numbers.new(ring.rotations_and_reflections(3), ring.turn, symmap.unchanged)
+  expect book.merge(part) == 1
+  expect book.get("abc".char_list())?.value == 1
 }
 
 fn stay(_transform: ring.Transform, beads: List<Char>) -> List<Char> { beads }
