@@ -3,6 +3,8 @@
 
 pub module
 
+part merge_steps
+
 import ./group { Group }
 
 // Maps keys of type K to values of type V, up to a group of transformations of type T.
@@ -173,31 +175,8 @@ pub fn SymMap.put(edit self, key: K, value: V) fails PutError<T> {
     other == (old self).canonical(key).key or identical(@filed.get(other), (old @filed).get(other))
   }
 
-  (smallest, entry) = @filing(key, value)
+  (smallest, entry) = @prepare_write(key, value)
   @filed.put(smallest, entry)
-}
-
-// Returns where a write would be filed and its entry, or fails if it would be refused.
-inline fn SymMap.filing(self, key: K, value: V) -> (K, Entry<V>) fails PutError<T> {
-  claim if succeeds {
-    result.0 == @canonical(key).key
-      and identical(result.1.value, value)
-      and @group.transforms.get(result.1.way_at) == @canonical(key).reached_by[0]
-  }
-
-  home = @canonical(key)
-  if value != value { fail :not_equal_to_itself }
-
-  // Going to the smallest form by each way, and back by the first, gives each of the key's
-  // symmetries. The identity is tried too, so a value that `turn_value` can't take panics here.
-  back = @group.inverse(home.reached_by[0])
-  for way in home.reached_by {
-    symmetry = @group.compose(way, back)
-    if @turn_value(symmetry, key, value) != value { fail :lacks_symmetry(symmetry) }
-  }
-
-  way_at = @group.transforms.find(home.reached_by[0]) else panic("each way is in the group")
-  (home.key, Entry { value, way_at })
 }
 
 // Finds the entry for any form of this key, and turns its value to match.
@@ -268,126 +247,14 @@ pub fn SymMap.merge(edit self, other: SymMap<T, K, V>) -> ignorable Size fails P
   }
 
   size_before = @size()
-  @file_all(@refile(other))
+  @store_all(@gather_incoming(other))
   @size() - size_before
-}
-
-fn SymMap.file_all(edit self, incoming: Map<K, Entry<V>>) {
-  proved require every _, entry in incoming { entry.way_at < @group.transforms.size }
-  claim identical(self, SymMap { ..old self, filed: @filed })
-  claim is_merged(old @filed, incoming, @filed)
-
-  for at in 0..incoming.size {
-    spec done = incoming.keys()[..at]
-
-    invariant @filed.keys() == (old @filed).keys() + done.filter(key => not (old @filed).has(key))
-    invariant every key: K {
-      identical(
-        @filed.get(key),
-        if done.has(key) { incoming.get(key) } else { (old @filed).get(key) },
-      )
-    }
-
-    prove incoming.keys()[..at + 1] == done + [incoming.key_at(at)]
-    prove not done.has(incoming.key_at(at))
-    prove @filed.has(incoming.key_at(at)) == (old @filed).has(incoming.key_at(at))
-    @filed[incoming.key_at(at)] = incoming.value_at(at)
-  }
-}
-
-// Returns the other map's entries as this one would file them, had they been written here. They
-// can't just be copied, since a map of the same type may turn differently. It may even if its
-// functions are `==` to these, as when they hold equal Sets in different orders.
-fn SymMap.refile(self, other: SymMap<T, K, V>) -> Map<K, Entry<V>> fails PutError<T> {
-  claim if succeeds {
-    every key: K { result.has(key) == @is_incoming(other, key) }
-  }
-
-  claim if succeeds {
-    every _, entry in result { entry.way_at < @group.transforms.size }
-  }
-
-  claim if @would_file_alike(other) {
-    succeeds and identical(result.entry_list(), other.filed.entry_list())
-  }
-
-  // This isn't a SymMap, which would need copies of the functions and of any tables that they hold.
-  var refiled = Map<K, Entry<V>>()
-  for at in 0..other.filed.size {
-    invariant every _, done in refiled { done.way_at < @group.transforms.size }
-    invariant every key, _ in refiled { @is_incoming(other, key) }
-    invariant every done in other.filed.entry_list()[..at] {
-      refiled.has(@canonical(other.written_key(done.value, done.key)).key)
-    }
-
-    invariant if @would_file_alike(other) {
-      identical(refiled.entry_list(), other.filed.entry_list()[..at])
-    }
-
-    theirs = other.filed.value_at(at)
-    (smallest, entry) = @filing(other.written_key(theirs, other.filed.key_at(at)), theirs.value)
-    refiled[smallest] = entry
-  }
-
-  refiled
-}
-
-// Whether this map files one of the other's written keys under `key`.
-internal spec fn SymMap.is_incoming(self, other: SymMap<T, K, V>, key: K) -> Bool {
-  any smallest, entry in other.filed { @canonical(other.written_key(entry, smallest)).key == key }
-}
-
-// Whether this map would accept each of the other's writes, and file it just as the other did.
-internal spec fn SymMap.would_file_alike(self, other: SymMap<T, K, V>) -> Bool {
-  every smallest, entry in other.filed {
-    written = other.written_key(entry, smallest)
-    home = @canonical(written)
-    back = @group.inverse(home.reached_by[0])
-    home.key == smallest
-      and @group.transforms.find(home.reached_by[0]) == entry.way_at
-      and entry.value == entry.value
-      and every way in home.reached_by {
-        @turn_value(@group.compose(way, back), written, entry.value) == entry.value
-      }
-  }
-}
-
-// Incoming entries win. Those that were there keep their places, and new ones follow in order.
-spec fn is_merged<K: Key + Copy + Owned, V: Equal + Copy + Owned>(
-  before: Map<K, Entry<V>>,
-  incoming: Map<K, Entry<V>>,
-  after: Map<K, Entry<V>>,
-) -> Bool {
-  after.keys() == before.keys() + incoming.keys().filter(key => not before.has(key))
-    and every key: K {
-      identical(after.get(key), incoming.get(key) else before.get(key))
-    }
 }
 
 // Visits each entry once, with its key in its smallest form and its value turned to match. It stops
 // at the first call that fails.
 pub fn SymMap.each<T, K, V, E>(self, visit: fn(K, V) fails E) fails E {
   for key, entry in @filed { visit(key, @value_for(entry, key, @group.identity, key)) }
-}
-
-// Returns an entry's value for `asked`, which is what `transform` turns its `smallest` key into.
-// That's the written value itself, or that value turned once.
-fn SymMap.value_for(self, entry: Entry<V>, smallest: K, transform: T, asked: K) -> V {
-  there = @group.transforms[entry.way_at]
-  direct = @group.compose(there, transform)
-  if direct == @group.identity { return entry.value }
-
-  // `turn_value` needs the written key, which has to be rebuilt unless it was the smallest form.
-  if there == @group.identity { return @turn_value(direct, smallest, entry.value) }
-  written = @written_key(entry, smallest)
-
-  // Even a symmetry that the value has could change its bits, as from -0.0 to 0.0.
-  if written == asked { entry.value } else { @turn_value(direct, written, entry.value) }
-}
-
-// Rebuilds the key that an entry was written with, from its smallest form.
-fn SymMap.written_key(self, entry: Entry<V>, smallest: K) -> K {
-  @turn_key(@group.inverse(@group.transforms[entry.way_at]), smallest)
 }
 
 // Checks on one key and value that the identity changes neither, and that doing two transformations
@@ -413,6 +280,50 @@ pub fn SymMap.check_laws(self, key: K, value: V) fails BrokenLaw<T> {
       }
     }
   }
+}
+
+// Returns where a write would be filed and its entry, or fails if it would be refused. It's
+// inline for speed: with Ints as keys, a call would add about 5% to the work of a write or a merge.
+inline fn SymMap.prepare_write(self, key: K, value: V) -> (K, Entry<V>) fails PutError<T> {
+  claim if succeeds {
+    result.0 == @canonical(key).key
+      and identical(result.1.value, value)
+      and @group.transforms.get(result.1.way_at) == @canonical(key).reached_by[0]
+  }
+
+  home = @canonical(key)
+  if value != value { fail :not_equal_to_itself }
+
+  // Going to the smallest form by each way, and back by the first, gives each of the key's
+  // symmetries. The identity is tried too, so a value that `turn_value` can't take panics here.
+  back = @group.inverse(home.reached_by[0])
+  for way in home.reached_by {
+    symmetry = @group.compose(way, back)
+    if @turn_value(symmetry, key, value) != value { fail :lacks_symmetry(symmetry) }
+  }
+
+  way_at = @group.transforms.find(home.reached_by[0]) else panic("each way is in the group")
+  (home.key, Entry { value, way_at })
+}
+
+// Returns an entry's value for `asked`, which is what `transform` turns its `smallest` key into.
+// That's the written value itself, or that value turned once.
+fn SymMap.value_for(self, entry: Entry<V>, smallest: K, transform: T, asked: K) -> V {
+  there = @group.transforms[entry.way_at]
+  direct = @group.compose(there, transform)
+  if direct == @group.identity { return entry.value }
+
+  // `turn_value` needs the written key, which has to be rebuilt unless it was the smallest form.
+  if there == @group.identity { return @turn_value(direct, smallest, entry.value) }
+  written = @written_key(entry, smallest)
+
+  // Even a symmetry that the value has could change its bits, as from -0.0 to 0.0.
+  if written == asked { entry.value } else { @turn_value(direct, written, entry.value) }
+}
+
+// Rebuilds the key that an entry was written with, from its smallest form.
+fn SymMap.written_key(self, entry: Entry<V>, smallest: K) -> K {
+  @turn_key(@group.inverse(@group.transforms[entry.way_at]), smallest)
 }
 
 // The laws, as the claims here and in proved.stet use them.
