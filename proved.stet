@@ -174,24 +174,6 @@ pub fn put_then_get_unrelated(edit map: AnyMap, key: Int, value: Int, other: Int
   map.get(other)?.value
 }
 
-// A value is refused exactly when it lacks a symmetry of its key, and the refusal names one.
-pub fn put_lawful(edit map: AnyMap, key: Int, value: Int) {
-  proved require is_lawful(map, key, value)
-  claim fails == any transform in map.group.transforms {
-    map.turn_key(transform, key) == key and map.turn_value(transform, key, value) != value
-  }
-
-  claim if fails {
-    fails :lacks_symmetry(named)
-      and map.group.transforms.has(named)
-      and map.turn_key(named, key) == key
-      and map.turn_value(named, key, value) != value
-  }
-
-  proof put_tries_each_symmetry(map, key, value)
-  map.put(key, value)
-}
-
 // The next three rules ask nothing of `turn_value`. Their values are floats, since those can be
 // equal without being identical, or not equal to themselves.
 pub type FloatMap = MapOf<F64>
@@ -241,7 +223,8 @@ pub spec fn has_no_symmetry(map: FloatMap, key: Int) -> Bool {
   }
 }
 
-// A value is refused exactly when it's a NaN or lacks a symmetry of its key.
+// A value is refused exactly when it's a NaN or lacks a symmetry of its key, and the refusal names
+// one that it lacks.
 pub fn put_any_value(edit map: FloatMap, key: Int, value: F64) {
   proved require map.key_obeys_laws(key)
   claim fails
