@@ -1,5 +1,6 @@
 import sim
 import tasks
+import ./tests/helpers { numbered_grid }
 
 test "each transformation does what its name says" {
   tile = from_lines(["abc", "def"])
@@ -13,12 +14,8 @@ test "each transformation does what its name says" {
   expect turn(:anti_transpose, tile) == from_lines(["fc", "eb", "da"])
 }
 
-fn numbered(height: Size, width: Size) -> Grid<Int> {
-  Grid { height, width, items: List.filled_by(height * width, index => index) }
-}
-
 test "composing is doing one and then the other, even on a grid with no cells" {
-  tile = numbered(each(0..4), each(0..4))
+  tile = numbered_grid(each(0..4), each(0..4))
   for first in Transform.all {
     for second in Transform.all {
       expect turn(compose(first, second), tile) == turn(second, turn(first, tile))
@@ -27,7 +24,7 @@ test "composing is doing one and then the other, even on a grid with no cells" {
 }
 
 test "a cell follows its item" {
-  tile = numbered(each(1..5), each(1..5))
+  tile = numbered_grid(each(1..5), each(1..5))
   transform = each(Transform.all)
   turned = turn(transform, tile)
   for cell in tile.cells() {
@@ -36,7 +33,7 @@ test "a cell follows its item" {
 }
 
 test "sets of cells and overlays turn with their grid" {
-  tile = numbered(2, 3)
+  tile = numbered_grid(2, 3)
   cells = Set.of([Cell { row: 0, column: 0 }, Cell { row: -1, column: 2 }])
   expect turn_cells(:rotate_90, tile, cells)
     == Set.of([Cell { row: 0, column: 1 }, Cell { row: 2, column: 2 }])
@@ -63,7 +60,7 @@ test "a grid is built, edited and read back" {
 }
 
 test "cells are listed row by row" {
-  expect numbered(2, 3).cells().map(cell => (cell.row, cell.column))
+  expect numbered_grid(2, 3).cells().map(cell => (cell.row, cell.column))
     == [(0, 0), (0, 1), (0, 2), (1, 0), (1, 1), (1, 2)]
 }
 
@@ -97,18 +94,18 @@ test "a cell that's just off any edge can't be read or written" {
   (row, column) = each((1, -1), (1, 4), (-1, 1), (3, 1))
   cell = Cell { row, column }
   sim.allow_panics(2)
-  expect tasks.isolated(() => numbered(3, 4).at(cell)) fails tasks.StopReport(_)
-  expect tasks.isolated(() => written(numbered(3, 4), cell)) fails tasks.StopReport(_)
+  expect tasks.isolated(() => numbered_grid(3, 4).at(cell)) fails tasks.StopReport(_)
+  expect tasks.isolated(() => written(numbered_grid(3, 4), cell)) fails tasks.StopReport(_)
 }
 
 test "a cell far off its grid can be turned, unless its new place doesn't fit an Int" {
   farthest = Cell { row: Int.min_value() + 2, column: Int.max_value() }
-  expect turn_cell(:rotate_180, numbered(2, 3), farthest)
+  expect turn_cell(:rotate_180, numbered_grid(2, 3), farthest)
     == Cell { row: Int.max_value(), column: Int.min_value() + 3 }
 
   beyond = Cell { row: farthest.row - 1, column: 0 }
   sim.allow_panics(1)
   expect tasks.isolated(
-    () => turn_cell(:rotate_180, numbered(2, 3), beyond)
+    () => turn_cell(:rotate_180, numbered_grid(2, 3), beyond)
   ) fails tasks.StopReport(_)
 }

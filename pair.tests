@@ -1,11 +1,7 @@
 import ./grid
 import ./recolor
 import ./ring
-
-fn add_thirds(first: Int, second: Int) -> Int { (first + second) % 3 }
-
-// This group doesn't list its identity first.
-fn thirds() -> Group<Int> { Group.of([1, 2, 0], add_thirds) }
+import ./tests/helpers { expect_passes_group_checks, thirds }
 
 test "pairs are in the first group's order, and within that the second's" {
   paired = of(grid.mirror(), thirds())
@@ -21,10 +17,7 @@ test "pairs are in the first group's order, and within that the second's" {
 }
 
 test "a paired group passes the checks on a group of one's own" {
-  made = of(grid.rotations_and_reflections(), recolor.permutations([1, 2, 3]))
-  checked = Group.of(made.transforms, made.compose)
-  expect checked.transforms == made.transforms and checked.identity == made.identity
-  for both in made.transforms { expect checked.inverse(both) == made.inverse(both) }
+  expect_passes_group_checks(of(grid.rotations_and_reflections(), recolor.permutations([1, 2, 3])))
 }
 
 test "a paired group can be paired again, as either half" {

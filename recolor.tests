@@ -1,8 +1,7 @@
 import sim
 import tasks
 import ./symmap { SymMap }
-
-fn numbered(count: Size) -> List<Int> { List.filled_by(count, at => at) }
+import ./tests/helpers { expect_passes_group_checks, numbered }
 
 fn forms(colors: Str, word: Str) -> List<Text> {
   permutations(colors.char_list()).transforms.map(recoloring => {
@@ -22,12 +21,8 @@ test "no colors, or one, give only the identity" {
 
 test "the recolorings pass the checks on a group of one's own" {
   made = permutations(numbered(each(0..=4)).reversed())
-  checked = Group.of(made.transforms, made.compose)
-  expect checked.transforms == made.transforms
-  expect checked.identity == made.identity and made.identity == made.transforms[0]
-  for recoloring in made.transforms {
-    expect checked.inverse(recoloring) == made.inverse(recoloring)
-  }
+  expect_passes_group_checks(made)
+  expect made.identity == made.transforms[0]
 }
 
 test "composing is doing one and then the other" {

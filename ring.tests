@@ -1,8 +1,7 @@
 import sim
 import tasks
 import ./symmap { SymMap }
-
-fn numbered(size: Size) -> List<Int> { List.filled_by(size, at => at) }
+import ./tests/helpers { expect_passes_group_checks, numbered }
 
 test "a transformation reverses first, and then rotates toward the end" {
   expect turn(Transform { size: 4, steps: 1 }, numbered(4)) == [3, 0, 1, 2]
@@ -45,9 +44,8 @@ test "the ready-made groups pass the checks that they skip" {
   expect rotations(size).transforms.size == size
   expect rotations_and_reflections(size).transforms.size == 2 * size
   for ready in [rotations(size), rotations_and_reflections(size)] {
-    checked = Group.of(ready.transforms, compose)
-    expect checked.transforms == ready.transforms and checked.identity == ready.identity
-    expect ready.transforms.all(transform => checked.inverse(transform) == ready.inverse(transform))
+    expect ready.compose == compose
+    expect_passes_group_checks(ready)
   }
 }
 

@@ -1,5 +1,7 @@
 // These tests use words that may be read backward, and values that point at one of their letters.
 
+import ./tests/helpers { add_thirds, entries, thirds }
+
 fn combine(first: Bool, second: Bool) -> Bool { first != second }
 
 fn turn_word(is_backward: Bool, word: Text) -> Text {
@@ -12,12 +14,6 @@ fn turn_position(is_backward: Bool, word: Text, at: Int) -> Int {
 
 fn directions() -> Group<Bool> { Group<Bool>.of([false, true], combine) }
 fn positions() -> SymMap<Bool, Text, Int> { SymMap.new(directions(), turn_word, turn_position) }
-
-fn entries(map: SymMap<Bool, Text, Int>) -> List<(Text, Int)> {
-  var visited = List<(Text, Int)>()
-  map.each((word, at) => visited.push((word, at)))
-  visited
-}
 
 test "a value is turned to match the key that asks for it" {
   var map = positions()
@@ -130,10 +126,6 @@ test "a refusal and a broken law say what's wrong" {
     == "turn_value disagrees with compose(1, 2)"
 }
 
-// Reading backward is its own inverse, so these use thirds of a turn to tell the two apart.
-fn add_thirds(first: Int, second: Int) -> Int { (first + second) % 3 }
-fn thirds() -> Group<Int> { Group<Int>.of([0, 1, 2], add_thirds) }
-
 // This wrongly stays put for two thirds of a turn from 1.
 fn stick(turn: Int, at: Int) -> Int {
   if (turn, at) == (2, 1) { at } else { add_thirds(turn, at) }
@@ -141,6 +133,7 @@ fn stick(turn: Int, at: Int) -> Int {
 
 fn stick_value(turn: Int, _key: Int, at: Int) -> Int { stick(turn, at) }
 
+// Reading backward is its own inverse, so this uses thirds of a turn to tell the two apart.
 test "a failure names its transformations in the order that they were done" {
   expect SymMap<Int, Int, Int>.new(thirds(), stick, unchanged)
     .check_laws(0, 0) fails :key_composes_wrongly(1, 2)

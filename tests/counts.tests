@@ -4,14 +4,10 @@
 import symmap/grid { Grid }
 import symmap/group { Group }
 import symmap/ring
-import ./helpers { count_entries }
-
-fn patterns(size: Size) -> List<List<Int>> {
-  List.filled_by(1 << size, bits => List.filled_by(size, at => (bits >> at) & 1))
-}
+import ./helpers { count_entries, sequences }
 
 fn count_boards(symmetries: Group<grid.Transform>, height: Size, width: Size) -> Int {
-  boards = patterns(height * width).map(pattern => {
+  boards = sequences([0, 1], height * width).map(pattern => {
     var board = Grid.filled(height, width, 0)
     for at, cell in board.cells() { board.at(cell) = pattern[at] }
     board
@@ -21,7 +17,8 @@ fn count_boards(symmetries: Group<grid.Transform>, height: Size, width: Size) ->
 }
 
 fn count_rings(symmetries: Group<ring.Transform>) -> Int {
-  count_entries(symmetries, ring.turn, ring.turn_overlay, patterns(symmetries.identity.size))
+  rings = sequences([0, 1], symmetries.identity.size)
+  count_entries(symmetries, ring.turn, ring.turn_overlay, rings)
 }
 
 test "a map of every board has the known number of entries" {

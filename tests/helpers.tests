@@ -1,9 +1,19 @@
-// Helpers that make keys, fill a map with them and list its entries.
+// What several files of tests share, for making keys and groups and for checking groups and maps.
 
 import symmap { SymMap }
 import symmap/grid { Grid, Tile }
 import symmap/group { Group }
 import symmap/ring
+
+pub fn numbered(size: Size) -> List<Int> { List.filled_by(size, at => at) }
+
+// The numbers go row by row.
+pub fn numbered_grid(height: Size, width: Size) -> Grid<Int> {
+  var board = Grid.filled(height, width, 0)
+  for number, cell in board.cells() { board.at(cell) = number }
+  expect board.items == numbered(height * width)
+  board
+}
 
 // Lists every sequence of this many of the items.
 pub fn sequences<Item: Copy + Owned>(items: [Item], size: Size) -> List<List<Item>> {
@@ -13,6 +23,27 @@ pub fn sequences<Item: Copy + Owned>(items: [Item], size: Size) -> List<List<Ite
   }
 
   all
+}
+
+// The labels go clockwise from the top.
+pub fn tile<Label: Copy + Owned>(labels: [Label]) -> Tile<Label> {
+  Tile { top: labels[0], right: labels[1], bottom: labels[2], left: labels[3] }
+}
+
+pub fn one_tile_grids(colors: [Int]) -> List<Grid<Tile<Int>>> {
+  sequences(colors, 4).map(labels => Grid.filled(1, 1, tile(labels)))
+}
+
+pub fn add_thirds(first: Int, second: Int) -> Int { (first + second) % 3 }
+
+// Thirds of a turn. This group doesn't list its identity first.
+pub fn thirds() -> Group<Int> { Group.of([1, 2, 0], add_thirds) }
+
+// Rings, recolorings and pairs skip the checks in `Group.of`, which has to find the same group.
+pub fn expect_passes_group_checks<T: Key + Copy + Owned>(made: Group<T>) {
+  checked = Group.of(made.transforms, made.compose)
+  expect checked.transforms == made.transforms and checked.identity == made.identity
+  for transform in made.transforms { expect checked.inverse(transform) == made.inverse(transform) }
 }
 
 // Each key is its own value, so whichever form was written last, a key has to read back as itself.
@@ -41,13 +72,4 @@ pub fn entries<T: Key + Copy + Owned, K: Key + Ordered + Copy + Owned, V: Equal 
 // Each expected entry has its ring written as text.
 pub fn expect_visits(map: SymMap<ring.Transform, List<Char>, Int>, expected: [(Text, Int)]) {
   expect entries(map) == expected.map(((beads, number)) => (beads.char_list(), number))
-}
-
-// The labels go clockwise from the top.
-pub fn tile<Label: Copy + Owned>(labels: [Label]) -> Tile<Label> {
-  Tile { top: labels[0], right: labels[1], bottom: labels[2], left: labels[3] }
-}
-
-pub fn one_tile_grids(colors: [Int]) -> List<Grid<Tile<Int>>> {
-  sequences(colors, 4).map(labels => Grid.filled(1, 1, tile(labels)))
 }

@@ -6,7 +6,7 @@ import symmap/group { Group }
 import symmap/pair
 import symmap/recolor
 import symmap/ring
-import ./helpers { entries }
+import ./helpers { entries, numbered }
 
 // A step names its key and its value by their bits. There are few, so that steps often meet.
 type Bits = Int where 0 <= it < 64
@@ -105,7 +105,7 @@ type SmallSize = Int where 1 <= it <= 6
 
 test "a map of rings agrees with the model" (steps: List<Step>, size: SmallSize) {
   symmetries = each(ring.rotations(size), ring.rotations_and_reflections(size))
-  positions = List.filled_by(size, at => at)
+  positions = numbered(size)
   necklaces = List.filled_by(64, bits => positions.map(at => is_set(bits, at)))
   marks = List.filled_by(64, bits => Set.of(positions.filter(at => is_set(bits, at))))
   compare(symmetries, ring.turn, ring.turn_positions, necklaces, marks, steps)

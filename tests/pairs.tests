@@ -6,7 +6,7 @@ import symmap/group { Group }
 import symmap/pair { Pair }
 import symmap/recolor { Recoloring }
 import symmap/ring
-import ./helpers { count_entries, one_tile_grids, sequences }
+import ./helpers { count_entries, entries, one_tile_grids, sequences }
 
 type Symmetry = Pair<grid.Transform, Recoloring<Char>>
 type Positions<V: Equal + Copy + Owned> = SymMap<Symmetry, Grid<Char>, V>
@@ -48,9 +48,7 @@ test "a move's cell turns, and its player is recolored" {
   expect found.transform.first == :flip_top_bottom
   expect found.transform.second == moves.group.identity.second
 
-  var visited = List<(Grid<Char>, Move)>()
-  moves.each((key, value) => visited.push((key, value)))
-  expect visited == [(grid.from_lines(["...", "..O", ".XO"]), move_at(0, 2, 'O'))]
+  expect entries(moves) == [(grid.from_lines(["...", "..O", ".XO"]), move_at(0, 2, 'O'))]
   expect moves.check_laws(board, move_at(0, 2, 'X')) succeeds
 }
 

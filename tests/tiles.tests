@@ -2,7 +2,7 @@
 
 import symmap { SymMap }
 import symmap/grid { Direction, Grid, Tile, down, left, right, up }
-import ./helpers { count_entries, one_tile_grids, sequences, tile }
+import ./helpers { count_entries, entries, one_tile_grids, sequences, tile }
 
 type Tilings<V: Equal + Copy + Owned> = SymMap<grid.Transform, Grid<Tile<Int>>, V>
 
@@ -34,10 +34,7 @@ test "a corner tile refuses one direction, and takes the set of both" {
   exits.put(alone([1, 1, 0, 0]), Set.of([up, right]))
   found = exits.get(alone([0, 1, 1, 0]))
   expect found?.value == Set.of([right, down]) and found?.form_count == 4
-
-  var visited = List<(Grid<Tile<Int>>, Set<Direction>)>()
-  exits.each((key, value) => visited.push((key, value)))
-  expect visited == [(alone([0, 0, 1, 1]), Set.of([down, left]))]
+  expect entries(exits) == [(alone([0, 0, 1, 1]), Set.of([down, left]))]
 }
 
 test "a tile turns as a whole value, and as an overlay's item" {
