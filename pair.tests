@@ -1,3 +1,6 @@
+// The groups that `pair.of` makes. Stet joins this file to pair.stet by its name and place. Maps
+// that use these groups are tested in tests/paired_maps.tests.
+
 import ./grid
 import ./recolor
 import ./ring

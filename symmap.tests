@@ -1,19 +1,7 @@
-// These tests use words that may be read backward, and values that point at one of their letters.
+// The map's basic calls. Merging is in tests/merge.tests, and `check_laws` in tests/laws.tests.
 
-import ./tests/helpers { add_thirds, entries, thirds }
-
-fn combine(first: Bool, second: Bool) -> Bool { first != second }
-
-fn turn_word(is_backward: Bool, word: Text) -> Text {
-  if is_backward { word.bytes.reversed().utf8_lossy() } else { word }
-}
-
-fn turn_position(is_backward: Bool, word: Text, at: Int) -> Int {
-  if is_backward { word.size - 1 - at } else { at }
-}
-
-fn directions() -> Group<Bool> { Group<Bool>.of([false, true], combine) }
-fn positions() -> SymMap<Bool, Text, Int> { SymMap.new(directions(), turn_word, turn_position) }
+import ./tests/helpers { entries }
+import ./tests/word_helpers { directions, forget, halve, positions, turn_word }
 
 test "a value is turned to match the key that asks for it" {
   var map = positions()
@@ -60,10 +48,6 @@ test "a stored none isn't mistaken for a missing entry" {
   expect scores.remove("pots") is some(none)
 }
 
-fn halve(is_backward: Bool, _word: Text, n: Int) -> Int {
-  if is_backward { n / 2 } else { n }
-}
-
 test "a value reads back even if its turning can't be undone" {
   var halves = SymMap.new(directions(), turn_word, halve)
   halves.put("stop", 5)
@@ -88,56 +72,13 @@ test "each stops at its closure's first failure" {
   expect map.each((word, _) => fail Stopped { word }) fails Stopped { word: "ab" }
 }
 
-fn turn_and_lower(is_backward: Bool, word: Text) -> Text {
-  turn_word(is_backward, word).lower_ascii()
-}
-
-fn add_letter(is_backward: Bool, word: Text) -> Text {
-  if is_backward { word + "s" } else { word }
-}
-
-fn forget(_is_backward: Bool, _word: Text, _at: Int) -> Int { 0 }
-
-test "check_laws finds each way to disagree with the group" {
-  positions().check_laws("stop", 1)
-  expect SymMap.new(directions(), turn_and_lower, turn_position)
-    .check_laws("Stop", 1) fails :identity_changes_key
-  expect SymMap.new(directions(), turn_word, forget)
-    .check_laws("stop", 1) fails :identity_changes_value
-  expect SymMap.new(directions(), add_letter, turn_position)
-    .check_laws("stop", 1) fails :key_composes_wrongly(true, true)
-  expect SymMap.new(directions(), turn_word, halve)
-    .check_laws("stop", 1) fails :value_composes_wrongly(true, true)
-}
-
 test "the identity is a symmetry of every key" {
   var map = SymMap.new(directions(), turn_word, forget)
   expect map.put(each("pots", "stop"), 1) fails :lacks_symmetry(false)
 }
 
-test "a refusal and a broken law say what's wrong" {
+test "a refusal says what's wrong" {
   expect "{PutError<Int>.lacks_symmetry(3)}" == "3 leaves the key as it is, but changes the value"
   expect "{PutError<Int>.not_equal_to_itself}"
     == "the value isn't equal to itself, so its symmetry can't be judged"
-  expect "{BrokenLaw<Int>.identity_changes_key}" == "the identity changes the key"
-  expect "{BrokenLaw<Int>.identity_changes_value}" == "the identity changes the value"
-  expect "{BrokenLaw<Int>.key_composes_wrongly(1, 2)}" == "turn_key disagrees with compose(1, 2)"
-  expect "{BrokenLaw<Int>.value_composes_wrongly(1, 2)}"
-    == "turn_value disagrees with compose(1, 2)"
-}
-
-// This wrongly stays put for two thirds of a turn from 1.
-fn stick(turn: Int, at: Int) -> Int {
-  if (turn, at) == (2, 1) { at } else { add_thirds(turn, at) }
-}
-
-fn stick_value(turn: Int, _key: Int, at: Int) -> Int { stick(turn, at) }
-
-// Reading backward is its own inverse, so this uses thirds of a turn to tell the two apart.
-test "a failure names its transformations in the order that they were done" {
-  expect SymMap<Int, Int, Int>.new(thirds(), stick, unchanged)
-    .check_laws(0, 0) fails :key_composes_wrongly(1, 2)
-
-  map = SymMap.new(thirds(), add_thirds, stick_value)
-  expect map.check_laws(0, 0) fails :value_composes_wrongly(1, 2)
 }

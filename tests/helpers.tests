@@ -1,8 +1,9 @@
 // What several files of tests share, for making keys and groups and for checking groups and maps.
 
 import symmap { SymMap }
-import symmap/grid { Grid, Tile }
+import symmap/grid { Cell, Grid, Tile }
 import symmap/group { Group }
+import symmap/pair { Pair }
 import symmap/ring
 
 pub fn numbered(size: Size) -> List<Int> { List.filled_by(size, at => at) }
@@ -44,6 +45,18 @@ pub fn expect_passes_group_checks<T: Key + Copy + Owned>(made: Group<T>) {
   checked = Group.of(made.transforms, made.compose)
   expect checked.transforms == made.transforms and checked.identity == made.identity
   for transform in made.transforms { expect checked.inverse(transform) == made.inverse(transform) }
+}
+
+// Makes a map whose halves both turn the grid, so their order may matter.
+pub fn turned_twice(
+  firsts: Group<grid.Transform>,
+  seconds: Group<grid.Transform>,
+) -> SymMap<Pair<grid.Transform, grid.Transform>, Grid<Char>, Cell> {
+  SymMap.new(
+    pair.of(firsts, seconds),
+    pair.turn(_, _, grid.turn, grid.turn),
+    pair.turn_value(_, _, _, grid.turn, grid.turn_cell, grid.turn_cell),
+  )
 }
 
 // Each key is its own value, so whichever form was written last, a key has to read back as itself.

@@ -1,4 +1,4 @@
-// Maps with two symmetries at once.
+// Maps with two symmetries at once. The paired groups themselves are tested in ../pair.tests.
 
 import symmap { SymMap }
 import symmap/grid { Cell, Grid, Tile }
@@ -6,13 +6,10 @@ import symmap/group { Group }
 import symmap/pair { Pair }
 import symmap/recolor { Recoloring }
 import symmap/ring
-import ./helpers { count_entries, entries, one_tile_grids, sequences }
+import ./helpers { count_entries, entries, one_tile_grids, sequences, turned_twice }
 
 type Symmetry = Pair<grid.Transform, Recoloring<Char>>
 type Positions<V: Equal + Copy + Owned> = SymMap<Symmetry, Grid<Char>, V>
-
-type TurnedTwice<V: Equal + Copy + Owned> =
-  SymMap<Pair<grid.Transform, grid.Transform>, Grid<Char>, V>
 
 fn positions<V: Equal + Copy + Owned>(
   take turn_value: fn(grid.Transform, Grid<Char>, V) -> V,
@@ -120,17 +117,6 @@ test "a pair of pairs turns keys and values by all three" {
   expect marks.check_laws(grid.from_lines(["Xa."]), written) succeeds
 }
 
-fn turned_twice(
-  firsts: Group<grid.Transform>,
-  seconds: Group<grid.Transform>,
-) -> TurnedTwice<Cell> {
-  SymMap.new(
-    pair.of(firsts, seconds),
-    pair.turn(_, _, grid.turn, grid.turn),
-    pair.turn_value(_, _, _, grid.turn, grid.turn_cell, grid.turn_cell),
-  )
-}
-
 // Transposing changes the grid's shape, and where the half turn puts a cell depends on that.
 test "the second half is given the key as the first half left it" {
   var cells = turned_twice(
@@ -141,49 +127,4 @@ test "the second half is given the key as the first half left it" {
   cells.put(board, cell)
   expect cells.get(grid.from_lines(["fc", "eb", "da"]))?.value == Cell { row: 2, column: 1 }
   expect cells.check_laws(board, cell) succeeds
-}
-
-test "check_laws finds halves whose order matters, to the key or only to the value" {
-  cells = turned_twice(grid.mirror(), grid.rotations())
-  expect cells.check_laws(grid.from_lines(["ab", "cd"]), Cell {
-    row: 0,
-    column: 0,
-  }) fails :key_composes_wrongly(_, _)
-
-  expect cells.check_laws(grid.from_lines(["..", ".."]), Cell {
-    row: 0,
-    column: 0,
-  }) fails :value_composes_wrongly(_, _)
-}
-
-// The rest follow README.md's advice on checking the laws.
-
-test "a symmetric key can hide halves whose order matters" {
-  cells = turned_twice(grid.mirror(), grid.rotations())
-  board = grid.from_lines(["XO.", "...", ".OX"])
-  expect cells.canonical(board).reached_by.size == 2
-  expect cells.check_laws(board, Cell { row: 1, column: 1 }) succeeds
-}
-
-test "the suggested keys have no symmetry, and show those halves with any cell" {
-  cells = turned_twice(grid.mirror(), grid.rotations())
-  board = each(grid.from_lines(["abc", "def"]), grid.from_lines(["abc", "a..", "..."]))
-  expect cells.canonical(board).reached_by.size == 1
-  for cell in board.cells() {
-    expect cells.check_laws(board, cell) fails :key_composes_wrongly(_, _)
-  }
-}
-
-test "the eight turns with three colors are checked with no added time" {
-  var moves = Positions<Cell>.new(
-    pair.of(grid.rotations_and_reflections(), recolor.permutations(['a', 'b', 'c'])),
-    pair.turn(_, _, grid.turn, recolor.turn_grid),
-    pair.turn_value(_, _, _, grid.turn, grid.turn_cell, symmap.unchanged),
-  )
-  board = grid.from_lines(["abc", "a..", "..."])
-  expect moves.canonical(board).reached_by.size == 1
-  expect moves.check_laws(board, Cell { row: 0, column: 1 }) succeeds
-
-  moves.put(board, Cell { row: 0, column: 1 })
-  expect moves.get(board)?.form_count == 48 and moves.group.transforms.size == 48
 }
