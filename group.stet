@@ -14,27 +14,24 @@ pub type Group<T: Key + Copy + Owned> {
   pub readonly compose: fn(T, T) -> T,
   inverses: Map<T, T>,
 }
+  // The list has the identity, and has nothing twice.
   claim @transforms.has(@identity) and @transforms.all_distinct(transform => transform)
-  claim every first in @transforms {
-    every second in @transforms { @transforms.has(@compose(first, second)) }
-  }
-  claim every second in @transforms {
-    every one in @transforms {
-      every other in @transforms {
-        one == other or @compose(one, second) != @compose(other, second)
-      }
-    }
-  }
+  // Composing never leads out of the group. If it did, related keys could be filed apart.
+  claim is_closed(@transforms, @compose)
+  // No transformation has two names, which would make a key's count of forms wrong.
+  claim no_two_alike(@transforms, @compose)
+  // Each transformation has a stored inverse, which undoes it from either side.
   claim every transform in @transforms {
     @inverses.get(transform) is some(back)
       and @transforms.has(back)
       and @compose(transform, back) == @identity
       and @compose(back, transform) == @identity
   }
-  claim every transform in @transforms {
-    @compose(@identity, transform) == transform and @compose(transform, @identity) == transform
-  }
+  // The identity changes nothing, whether it comes first or second.
+  claim is_identity(@transforms, @compose, @identity)
+  // Of three in a row, it makes no difference which two are composed first.
   claim every middle in @transforms { associates(@transforms, @compose, middle) }
+  // Only the group's own transformations have a stored inverse, so `has` can look there.
   claim every transform, _ in @inverses { @transforms.has(transform) }
 
 pub type GroupError<T> =
@@ -148,16 +145,7 @@ pub fn Group.of(listed: [T], take compose: fn(T, T) -> T) -> Group<T> fails Grou
 fn check_no_two_alike<T: Key + Copy + Owned>(transforms: [T], compose: fn(T, T) -> T)
     fails GroupError<T> {
   proved require transforms.all_distinct(transform => transform)
-  claim if succeeds {
-    every second in transforms {
-      every one in transforms {
-        every other in transforms {
-          one == other or compose(one, second) != compose(other, second)
-        }
-      }
-    }
-  }
-
+  claim if succeeds { no_two_alike(transforms, compose) }
   claim if fails {
     fails :redundant(one, other) and are_alike(transforms, compose, one, other)
   }
@@ -188,10 +176,7 @@ fn check_no_two_alike<T: Key + Copy + Owned>(transforms: [T], compose: fn(T, T) 
 fn check_associative<T: Key + Copy + Owned>(transforms: [T], identity: T, compose: fn(T, T) -> T)
     fails GroupError<T> {
   proved require transforms.has(identity) and is_identity(transforms, compose, identity)
-  proved require every first in transforms {
-    every second in transforms { transforms.has(compose(first, second)) }
-  }
-
+  proved require is_closed(transforms, compose)
   claim if succeeds {
     every middle in transforms { associates(transforms, compose, middle) }
   }
@@ -292,28 +277,15 @@ internal fn Group.with_inverses(
   inverse: fn(T) -> T,
 ) -> Group<T> {
   proved require transforms.has(identity) and transforms.all_distinct(transform => transform)
-  proved require every first in transforms {
-    every second in transforms { transforms.has(compose(first, second)) }
-  }
-
-  proved require every second in transforms {
-    every one in transforms {
-      every other in transforms {
-        one == other or compose(one, second) != compose(other, second)
-      }
-    }
-  }
-
+  proved require is_closed(transforms, compose)
+  proved require no_two_alike(transforms, compose)
   proved require every transform in transforms {
     transforms.has(inverse(transform))
       and compose(transform, inverse(transform)) == identity
       and compose(inverse(transform), transform) == identity
   }
 
-  proved require every transform in transforms {
-    compose(identity, transform) == transform and compose(transform, identity) == transform
-  }
-
+  proved require is_identity(transforms, compose, identity)
   proved require every middle in transforms { associates(transforms, compose, middle) }
   claim result.transforms == transforms and result.identity == identity
   claim identical(result.compose, compose)
@@ -323,6 +295,12 @@ internal fn Group.with_inverses(
   Group { transforms, identity, compose, inverses }
 }
 
+spec fn is_closed<T: Key + Copy + Owned>(transforms: [T], compose: fn(T, T) -> T) -> Bool {
+  every first in transforms {
+    every second in transforms { transforms.has(compose(first, second)) }
+  }
+}
+
 spec fn is_identity<T: Key + Copy + Owned>(
   transforms: [T],
   compose: fn(T, T) -> T,
@@ -330,6 +308,17 @@ spec fn is_identity<T: Key + Copy + Owned>(
 ) -> Bool {
   every other in transforms {
     compose(candidate, other) == other and compose(other, candidate) == other
+  }
+}
+
+// Any two that differ still do when the same transformation follows each.
+spec fn no_two_alike<T: Key + Copy + Owned>(transforms: [T], compose: fn(T, T) -> T) -> Bool {
+  every second in transforms {
+    every one in transforms {
+      every other in transforms {
+        one == other or compose(one, second) != compose(other, second)
+      }
+    }
   }
 }
 
@@ -379,10 +368,7 @@ proof fn composition_associates<T: Key + Copy + Owned>(
   one: T,
   other: T,
 ) {
-  require every first in transforms {
-    every second in transforms { transforms.has(compose(first, second)) }
-  }
-
+  require is_closed(transforms, compose)
   require transforms.has(one), associates(transforms, compose, one)
   require transforms.has(other), associates(transforms, compose, other)
   claim associates(transforms, compose, compose(one, other))
