@@ -23,9 +23,7 @@ pub type Group<T: Key + Copy + Owned> {
   // Each transformation has a stored inverse, which undoes it from either side.
   claim every transform in @transforms {
     @inverses.get(transform) is some(back)
-      and @transforms.has(back)
-      and @compose(transform, back) == @identity
-      and @compose(back, transform) == @identity
+      and is_inverse(@transforms, @compose, @identity, transform, back)
   }
   // The identity changes nothing, whether it comes first or second.
   claim is_identity(@transforms, @compose, @identity)
@@ -100,34 +98,83 @@ pub fn Group.of(listed: [T], take compose: fn(T, T) -> T) -> Group<T> fails Grou
   // A transformation that's listed twice would be counted twice among a key's forms.
   members = Set.of(listed)
   transforms = members.keys()
-  prove every transform: T { members.has(transform) == transforms.has(transform) }
+  check_closed(transforms, members, compose)
+  identity = find_identity(transforms, compose)
+
+  // This names the identity that the claim about :no_inverse asks for.
+  prove listed.has(identity) and is_identity(listed, compose, identity)
+
+  inverses = find_inverses(transforms, identity, compose)
+  check_no_two_alike(transforms, compose)
+  check_associative(transforms, identity, compose)
+  Group { transforms, identity, compose, inverses }
+}
+
+// `members` has the same transformations as the list, and is quicker to search.
+fn check_closed<T: Key + Copy + Owned>(transforms: [T], members: Set<T>, compose: fn(T, T) -> T)
+    fails GroupError<T> {
+  proved require every transform: T { members.has(transform) == transforms.has(transform) }
+  claim if succeeds { is_closed(transforms, compose) }
+  claim if fails {
+    fails :not_closed(first, second)
+      and transforms.has(first)
+      and transforms.has(second)
+      and not transforms.has(compose(first, second))
+  }
+
   for first in transforms {
     for second in transforms {
       if not members.has(compose(first, second)) { fail :not_closed(first, second) }
     }
   }
+}
 
-  prove every first in transforms {
-    every second in transforms { members.has(compose(first, second)) }
+fn find_identity<T: Key + Copy + Owned>(transforms: [T], compose: fn(T, T) -> T) -> T
+    fails GroupError<T> {
+  claim if succeeds {
+    transforms.has(result) and is_identity(transforms, compose, result)
   }
 
-  identity = transforms.first_where(candidate => {
+  claim if fails {
+    fails :no_identity
+      and every candidate in transforms { not is_identity(transforms, compose, candidate) }
+  }
+
+  transforms.first_where(candidate => {
     transforms.all(
       other => compose(candidate, other) == other and compose(other, candidate) == other
     )
   }) else fail :no_identity
+}
 
-  // This names the identity that the claim about :no_inverse asks for.
-  prove listed.has(identity) and is_identity(listed, compose, identity)
+fn find_inverses<T: Key + Copy + Owned>(
+  transforms: [T],
+  identity: T,
+  compose: fn(T, T) -> T,
+) -> Map<T, T> fails GroupError<T> {
+  claim if succeeds {
+    every transform in transforms {
+      result.get(transform) is some(back)
+        and is_inverse(transforms, compose, identity, transform, back)
+    }
+  }
+
+  claim if succeeds {
+    every transform, _ in result { transforms.has(transform) }
+  }
+
+  claim if fails {
+    fails :no_inverse(transform) and transforms.has(transform) and every other in transforms {
+      compose(transform, other) != identity or compose(other, transform) != identity
+    }
+  }
 
   var inverses = Map<T, T>()
   for at, transform in transforms {
     // The proof needs a much longer search without this.
     invariant every earlier in transforms[..at] {
       inverses.get(earlier) is some(back)
-        and transforms.has(back)
-        and compose(earlier, back) == identity
-        and compose(back, earlier) == identity
+        and is_inverse(transforms, compose, identity, earlier, back)
     }
 
     inverses[transform] = transforms.first_where(other => {
@@ -135,9 +182,7 @@ pub fn Group.of(listed: [T], take compose: fn(T, T) -> T) -> Group<T> fails Grou
     }) else fail :no_inverse(transform)
   }
 
-  check_no_two_alike(transforms, compose)
-  check_associative(transforms, identity, compose)
-  Group { transforms, identity, compose, inverses }
+  inverses
 }
 
 // Two names for one transformation, such as half a turn each way, would make a key's count of forms
@@ -280,9 +325,7 @@ internal fn Group.with_inverses(
   proved require is_closed(transforms, compose)
   proved require no_two_alike(transforms, compose)
   proved require every transform in transforms {
-    transforms.has(inverse(transform))
-      and compose(transform, inverse(transform)) == identity
-      and compose(inverse(transform), transform) == identity
+    is_inverse(transforms, compose, identity, transform, inverse(transform))
   }
 
   proved require is_identity(transforms, compose, identity)
@@ -309,6 +352,19 @@ spec fn is_identity<T: Key + Copy + Owned>(
   every other in transforms {
     compose(candidate, other) == other and compose(other, candidate) == other
   }
+}
+
+// `back` is among the transformations, and undoes this one from either side.
+spec fn is_inverse<T: Key + Copy + Owned>(
+  transforms: [T],
+  compose: fn(T, T) -> T,
+  identity: T,
+  transform: T,
+  back: T,
+) -> Bool {
+  transforms.has(back)
+    and compose(transform, back) == identity
+    and compose(back, transform) == identity
 }
 
 // Any two that differ still do when the same transformation follows each.
