@@ -246,6 +246,7 @@ pub fn turn_overlay_with<Item: Copy + Owned, Mark: Copy + Owned>(
   turn_with(transform, overlay, turn_mark)
 }
 
+// Where a row or a column ends up among `size` of them, if they're flipped end for end.
 fn flipped(is_flipped: Bool, at: Int, size: Int) -> Int {
   if is_flipped { size - 1 - at } else { at }
 }
@@ -286,11 +287,13 @@ spec fn is_turned_with<Item: Copy + Owned>(
 spec fn source(transform: Transform, height: Int, width: Int, at: Int) -> Int {
   (rows, columns) = if transform.swaps_axes { (width, height) } else { (height, width) }
   if columns <= 0 { return 0 }
-  row = mirrored(transform.flips_top_bottom, at / columns, rows)
-  column = mirrored(transform.flips_left_right, at % columns, columns)
+  row = spec_flipped(transform.flips_top_bottom, at / columns, rows)
+  column = spec_flipped(transform.flips_left_right, at % columns, columns)
   if transform.swaps_axes { column * width + row } else { row * width + column }
 }
 
-spec fn mirrored(is_mirrored: Bool, at: Int, size: Int) -> Int {
-  if is_mirrored { size - 1 - at } else { at }
+// The claims' own copy of `flipped`. If they called the code's, a mistake there would change both
+// sides of a claim about `turn`, and the proof couldn't catch it.
+spec fn spec_flipped(is_flipped: Bool, at: Int, size: Int) -> Int {
+  if is_flipped { size - 1 - at } else { at }
 }

@@ -37,7 +37,7 @@ pub fn permutations<Color: Key + Copy + Owned>(
   }
 
   claim if succeeds {
-    lists_permutations(result.transforms, result.identity.colors) and keeps_places(result.identity)
+    lists_permutations(result.transforms, result.identity.colors) and is_identity(result.identity)
   }
 
   // The size is checked at each new color, so a long list is refused without being read to its end.
@@ -204,6 +204,6 @@ spec fn lists_permutations<Color: Key + Copy + Owned>(
     and every recoloring in recolorings { recoloring.colors.value == colors }
 }
 
-spec fn keeps_places<Color: Key + Copy + Owned>(recoloring: Recoloring<Color>) -> Bool {
+spec fn is_identity<Color: Key + Copy + Owned>(recoloring: Recoloring<Color>) -> Bool {
   every at, place in recoloring.places { place == at }
 }

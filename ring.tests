@@ -98,12 +98,12 @@ test "writing a position that's off the ring panics, with any form of the list" 
   }) fails tasks.StopReport(_)
 }
 
-fn answers(action: concurrent fn()) -> Bool {
-  tasks.isolated(action) catch tasks.StopReport(_) { return false }
+fn answers(call: concurrent fn()) -> Bool {
+  tasks.isolated(call) catch tasks.StopReport(_) { return false }
   true
 }
 
-test "every action answers just when its list fits the ring" {
+test "every turning function answers just when its list fits the ring" {
   transform = Transform { size: each(1..4), steps: 0, is_reflected: each(false, true) }
   beads = numbered(each(0..5))
   sim.allow_panics(5)

@@ -82,7 +82,7 @@ pub proof fn equal_sets_turn_alike(
   claim turn_cells(transform, grid, one) == turn_cells(transform, grid, other)
 }
 
-// An action that ignored its transformation would obey the laws too. This ties `turn` to
+// A turning function that ignored its transformation would obey the laws too. This ties `turn` to
 // `turn_cell`, which is proved to do what each transformation's name says.
 pub proof fn a_cell_follows_its_item(transform: Transform, grid: Grid<Int>, cell: Cell) {
   require 0 <= cell.row < grid.height, 0 <= cell.column < grid.width
@@ -111,8 +111,8 @@ proof fn sources_compose(first: Transform, second: Transform, height: Size, widt
   (rows, columns) = if first.swaps_axes { (width, height) } else { (height, width) }
   (last_rows, last_columns) = if second.swaps_axes { (columns, rows) } else { (rows, columns) }
   prove last_columns > 0 and 0 <= at / last_columns < last_rows
-  row = mirrored(second.flips_top_bottom, at / last_columns, last_rows)
-  column = mirrored(second.flips_left_right, at % last_columns, last_columns)
+  row = spec_flipped(second.flips_top_bottom, at / last_columns, last_rows)
+  column = spec_flipped(second.flips_left_right, at % last_columns, last_columns)
   if second.swaps_axes {
     index_splits(column, row, rows, columns)
   } else {

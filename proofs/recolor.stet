@@ -10,7 +10,7 @@ pub proof fn different_items_stay_different(recoloring: Recoloring<Int>, one: In
 pub proof fn items_obey_laws(first: Recoloring<Int>, second: Recoloring<Int>) {
   require first.colors == second.colors
   claim every item: Int {
-    if keeps_places(first) { turn_item(first, item) == item }
+    if is_identity(first) { turn_item(first, item) == item }
   }
 
   claim every item: Int {
@@ -20,7 +20,7 @@ pub proof fn items_obey_laws(first: Recoloring<Int>, second: Recoloring<Int>) {
 
 pub proof fn lists_obey_laws(first: Recoloring<Int>, second: Recoloring<Int>, items: List<Int>) {
   require first.colors == second.colors
-  claim if keeps_places(first) { turn_list(first, items) == items }
+  claim if is_identity(first) { turn_list(first, items) == items }
   claim turn_list(second, turn_list(first, items)) == turn_list(compose(first, second), items)
 
   items_obey_laws(first, second)
@@ -28,7 +28,7 @@ pub proof fn lists_obey_laws(first: Recoloring<Int>, second: Recoloring<Int>, it
 
 pub proof fn grids_obey_laws(first: Recoloring<Int>, second: Recoloring<Int>, board: Grid<Int>) {
   require first.colors == second.colors
-  claim if keeps_places(first) { turn_grid(first, board) == board }
+  claim if is_identity(first) { turn_grid(first, board) == board }
   claim turn_grid(second, turn_grid(first, board)) == turn_grid(compose(first, second), board)
 
   items_obey_laws(first, second)
@@ -40,7 +40,7 @@ pub proof fn tiles_obey_laws(
   tiles: Grid<Tile<Int>>,
 ) {
   require first.colors == second.colors
-  claim if keeps_places(first) { turn_tiles(first, tiles) == tiles }
+  claim if is_identity(first) { turn_tiles(first, tiles) == tiles }
   claim turn_tiles(second, turn_tiles(first, tiles)) == turn_tiles(compose(first, second), tiles)
 
   items_obey_laws(first, second)
