@@ -1,5 +1,10 @@
 #!/bin/sh
-# The limits on a merge's time are for an optimized program, so this writes one and builds it.
+# Times merges in an optimized program, which a .tests file can't do, since its clock is simulated.
+# This is in test/, and not with the others in tests/, because `stet test --scripts` looks only here.
+#
+# The program is written to tmp/, and isn't a .stet file of its own, because `stet prove` proves the
+# package again for each program in the project. For this one it gets stuck on five of Group's
+# claims, asking for a proof that a recursion ends, though it proves them for the package itself.
 set -e
 mkdir -p tmp
 cat > tmp/merge_speed.stet <<'STET'
