@@ -46,9 +46,6 @@ None.
 - Grids are ordered by height, then width, and then items row by row. So an oblong grid is filed
   lying flat, if its group can lay it flat. Cells are ordered by row, and then by column.
 - A grid may have no rows or no columns, and its overlay may have another shape than it has.
-- A cell that's a value may lie outside its grid, and turning it panics only if its new row or
-  column doesn't fit an Int. A write tries only its key's symmetries, so that panic can come in a
-  later `get`, `remove` or `each`.
 - A ring has at least one item.
 - A position that's off its ring panics as soon as it's written. Merging in a ring of another size
   panics before it changes anything.

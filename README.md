@@ -46,10 +46,16 @@ written key to that form. This goes for `get`, `remove` and `each`.
 
 `put` fails with `:lacks_symmetry(transform)` if a transformation leaves the key alone but changes
 the value. "The top left corner" of an empty board is such a value, since it could be any corner.
-Store the set of all four instead. With any key, it fails with `:not_equal_to_itself` for a value
-such as one that holds a NaN, whose symmetry can't be judged. Nothing else is refused.
-The failure's type includes the transformation's, so a function that writes to both a map of grids
-and a map of rings has to catch one of them.
+Store the set of all four instead.
+
+The identity is a symmetry of every key. So **a `turn_value` that normalizes makes every key refuse
+a value outside its range.** If yours brings each angle into 0 to 359, even the identity changes -10
+to 350, and -10 is refused. Bring a value into range before you write it.
+
+With any key, `put` fails with `:not_equal_to_itself` for a value such as one that holds a NaN,
+whose symmetry can't be judged. Nothing else is refused. The failure's type includes the
+transformation's, so a function that writes to both a map of grids and a map of rings has to catch
+one of them.
 
 `book.merge(part)` writes each of the part's entries to the book, with the key and value that it was
 written with. A replaced entry keeps its place in the order of visiting, and new ones follow in the
@@ -73,6 +79,11 @@ changes nothing. Merging in a ring of another size panics.
 | for a second grid or list | `turn_overlay` | `turn_overlay` |
 
 For a value with no orientation, such as a score, pass `symmap.unchanged`.
+
+A cell that's a value may lie outside its grid, and turns like any other so long as its new row and
+column fit an Int. **A cell so far off that turning it overflows can be written, and then panics
+when it's read in another form,** by `get`, `remove` or `each`. That's because a write tries only
+its key's symmetries. So don't use `Int.min_value()` as a row or a column to mean "no move".
 
 A key's items have to be Ordered, and Stet's variants and optionals aren't. So for a board of your
 own `type Stone = empty | black | white`, fill the grid with `Int(stone)`.
@@ -244,7 +255,8 @@ merge a map into itself, Stet copies all of it before the call.
 
 Making a group of your own composes every pair a few times, and twice more for each generator that
 it finds in your list. With two generators, that took 55 ms for 720 transformations and 2.2 s for
-5,040.
+5,040. **A group of your own near the default limit takes many seconds to make.** One of 7,680
+transformations from four generators took 8 to 15 s, and more generators take longer.
 
 Making a recoloring group or a paired group takes time roughly in proportion to its size. The grid's
 eight turns took 1 ms with six colors, and 8 ms with seven. Each call still tries every pair, so a
