@@ -1,6 +1,6 @@
 #!/bin/sh
 # Times merges in an optimized program, which a .tests file can't do, since its clock is simulated.
-# This is in test/, and not with the others in tests/, because `stet test --scripts` looks only here.
+# This is in test/, and not in tests/, because `stet test --scripts` looks only here.
 #
 # The program is written to tmp/, and isn't a .stet file of its own, because `stet prove` proves the
 # package again for each program in the project. For this one it gets stuck on five of Group's
