@@ -1,10 +1,39 @@
 # symmap
 
-A Stet package with a map that treats rotated, reflected or otherwise transformed keys as one entry,
-and returns the stored value turned to match the way that you asked for it. Use it for board
-positions, tile shapes, necklaces and the like.
+This Stet package has a map that treats rotated, reflected or otherwise transformed keys as one
+entry. Store the best move for a board, and ask with that board turned on its side: the map finds
+the entry, and turns the move to match. So a table of board positions, tile shapes or necklaces
+holds each of them once, and not once for every orientation.
 
-Add it to your project with `stet add PATH/TO/THIS/FOLDER local/symmap`.
+Its main rules are proved, and the rest are tested.
+[The last section](#whats-proved-and-whats-only-tested) begins with a summary of which are which.
+
+## The words used here
+
+- A **transformation** is one way to change a key, such as a quarter turn, a reflection or a swap of
+  two players. To **turn** a key or a value is to apply any transformation to it. The **identity**
+  is the transformation that changes nothing.
+- A **group** is the set of transformations that a map uses. It has to include the identity, one
+  that undoes each of its members, and the **composition** of any two, which does one and then the
+  other.
+- A key's **forms** are all the keys that the group turns it into, including itself. They share one
+  entry, which is filed under the form that's smallest by `<`.
+- A **symmetry** of a key or a value is a transformation that leaves it as it is. An empty square
+  board has all eight rotations and reflections as symmetries, and so has just one form. A key that
+  only the identity leaves alone is said to have no symmetry.
+- A function that turns keys or values has to obey two **laws**: the identity changes nothing, and
+  doing two transformations is the same as doing their composition.
+- A **grid** is a rectangle of items, and a **ring** is a list whose end joins its start. In this
+  text, `ab` / `cd` is a grid of two rows. An **overlay** is a second grid or ring that's stored as
+  the value, such as a score for each cell.
+
+## Getting started
+
+Add the package to your project with `stet add PATH/TO/THIS/FOLDER local/symmap`.
+
+To make a map, give it a group and two turning functions: `turn_key` turns a key, and `turn_value`
+turns a value. The package has all three [ready-made](#ready-made-transformations) for grids and
+rings. Then write with `put` and read with `get`, using whichever form of the key you have.
 
 ```stet
 import local/symmap { SymMap }
@@ -29,6 +58,8 @@ tic-tac-toe in 765 entries, and shows a ring and a group of its own. Build it wi
 
 ## The map
 
+A `SymMap<T, K, V>` has transformations of type T, keys of type K and values of type V.
+
 | Call | What it does |
 |-|-|
 | `SymMap.new(group, turn_key, turn_value)` | Makes an empty map. |
@@ -44,6 +75,8 @@ An entry keeps its value as you wrote it. Reading with the form of the key that 
 that value, bit for bit. Any other form gives it turned once, by a transformation that takes the
 written key to that form. This goes for `get`, `remove` and `each`.
 
+### Values that are refused
+
 `put` fails with `:lacks_symmetry(transform)` if a transformation leaves the key alone but changes
 the value. "The top left corner" of an empty board is such a value, since it could be any corner.
 Store the set of all four instead.
@@ -57,9 +90,15 @@ whose symmetry can't be judged. Nothing else is refused. The failure's type incl
 transformation's, so a function that writes to both a map of grids and a map of rings has to catch
 one of them.
 
+### Merging two maps
+
+A merge brings one map's entries into another, as when several tasks each work out some of a large
+table. Here the map that receives them is called the **book**, and the map that they come from is
+the **part**.
+
 `book.merge(part)` writes each of the part's entries to the book, with the key and value that it was
-written with. A replaced entry keeps its place in the order of visiting, and new ones follow in the
-part's order. The part is left as it was, and the two maps stay separate.
+written with. A replaced entry keeps its place in the order that `each` visits them, and new ones
+follow in the part's order. The part is left as it was, and the two maps stay separate.
 
 A part that turns just as the book does is never refused, if `turn_key` obeys the laws. One with
 another group or other functions is filed by the book's, so each entry brings only the forms that
@@ -68,6 +107,8 @@ part's order of visiting. If `put` would refuse any of them, `merge` fails in th
 changes nothing. Merging in a ring of another size panics.
 
 ## Ready-made transformations
+
+Two modules have the groups and turning functions for grids and rings.
 
 | | `symmap/grid` | `symmap/ring` |
 |-|-|-|
@@ -96,7 +137,7 @@ that's made in any other way, as by `Grid.from_rows`, keeps every item.
 ## Items that turn
 
 `turn` and `turn_overlay` only move items. If yours change too, as pipes do, write
-`turn_item(transform, item)` for one of them. It has to obey the [laws](#your-own-transformations).
+`turn_item(transform, item)` for one of them. It has to obey the [laws](#the-words-used-here).
 
 | Where the item is | What to give the map |
 |-|-|
@@ -115,20 +156,23 @@ these ready-made:
 
 ## Recolorings
 
-In `symmap/recolor`, `permutations(colors)` makes the group of all the ways to exchange the items
-that you list. An unlisted item never changes, and a color that's listed twice counts once, at its
-first place. The group is in dictionary order of what your list becomes, ranking colors by their
-place in it, so the identity is first.
+A **recoloring** exchanges items that are interchangeable, such as two players' marks. Those items
+are its **colors**. In `symmap/recolor`, `permutations(colors)` makes the group of all the ways to
+exchange the ones that you list. An unlisted item never changes, and a color that's listed twice
+counts once, at its first place. The group is in dictionary order of what your list becomes, ranking
+colors by their place in it, so the identity is first.
 
 `turn_item(recoloring, item)` says what an item becomes. That, `turn_list`, `turn_grid` and
 `turn_tiles`, which recolors the labels in a grid of tiles, can each be a `turn_key`. For a
 `turn_value`, pass one to `symmap.as_value`.
 
-## Two symmetries at once
+## Two groups at once
 
-In `symmap/pair`, `pair.of(firsts, seconds)` makes one group of any two, even if they're paired
-already. It has every `Pair { first, second }` of their transformations, in the first group's order,
-and within that the second's. A pair turns by its first half, and then by its second.
+You may want a position to count as the same both when its board is turned and when its players are
+swapped. In `symmap/pair`, `pair.of(firsts, seconds)` makes one group of any two, even if they're
+paired already. It has every `Pair { first, second }` of their transformations, in the first group's
+order, and within that the second's. Those two are the pair's **halves**, and it turns by the first
+and then by the second.
 
 ```stet
 import local/symmap { SymMap }
@@ -170,12 +214,14 @@ if the group would have more transformations than their `max_size`. That's 10,00
 
 In `symmap/group`, `Group.of(transforms, compose)` takes the whole set, and refuses one that isn't
 closed or associative, lacks an identity or an inverse, or has two names for one transformation.
-`Group.generated_by(generators, compose)` works out the set for you, up to a `max_size` that's
-10,000 by default. `compose(first, second)` means `first` and then `second`.
+A set is closed if it has the composition of any two of its members, and `compose(first, second)`
+means `first` and then `second`. `Group.generated_by(generators, compose)` takes just a few
+transformations, the **generators**, and works out all that they can be composed into, up to a
+`max_size` that's 10,000 by default. A large group is [slow to make](#cost).
 
-Then write `turn_key(transform, key)` and `turn_value(transform, key, value)`. They have to obey two
-**laws**: the identity changes nothing, and doing two transformations is the same as doing their
-composition. The map doesn't check these as it runs, so test them as the next section says.
+Then write `turn_key(transform, key)` and `turn_value(transform, key, value)`, which is given the
+value's key as it was before the transformation. Both have to obey the [laws](#the-words-used-here).
+The map doesn't check those as it runs, so test them as the next section says.
 
 ## Checking the laws
 
@@ -196,9 +242,15 @@ leaves as they are.
 
 The check tries every two transformations, so its [cost](#cost) grows with the square of the group's
 size. With the grid's eight turns and six colors, an ordinary test runs out of steps. So give the
-same functions a group with fewer colors:
+same functions a group with fewer colors. To try this test, save it as src/laws.tests and run
+`stet test`:
 
 ```stet
+import local/symmap { SymMap }
+import local/symmap/grid { Cell, Grid }
+import local/symmap/pair { Pair }
+import local/symmap/recolor { Recoloring }
+
 test "my turning obeys the laws with three of my colors" {
   moves = SymMap<Pair<grid.Transform, Recoloring<Char>>, Grid<Char>, Cell>.new(
     pair.of(grid.rotations_and_reflections(), recolor.permutations(['a', 'b', 'c'])),
@@ -262,9 +314,30 @@ Making a recoloring group or a paired group takes time roughly in proportion to 
 eight turns took 1 ms with six colors, and 8 ms with seven. Each call still tries every pair, so a
 lookup of an 8×8 grid took 2 µs with two colors, 0.8 ms with six and 6 ms with seven.
 
-## What's proved
+## What's proved, and what's only tested
 
-Every proof is about calls that return, so none rules out a panic.
+In short, these rules are proved:
+
+- Reading with the key that you just wrote gives exactly the value that you wrote.
+- If `turn_key` obeys the laws, all the forms of a key share one entry, and no other key shares it.
+  Reading with another form then gives your value turned once, and a value is refused exactly when
+  it's a NaN or lacks a symmetry of its key.
+- A refused write or merge changes nothing. If two maps have the very same group and functions, and
+  `turn_key` obeys the laws, a merge brings in each entry that was written to the part, and leaves
+  the book's others alone.
+- Every `Group` really is a group.
+- The ready-made turning functions obey the laws. Those for items that turn and for pairs need your
+  own functions to obey them, and the order of a pair's halves has to make no difference.
+
+The proofs use Ints in place of your own types, or F64s for some values. Each is about calls that
+return, so none rules out a panic.
+
+It's only tested that the map and the ready-made functions work together, and with other types. The
+same goes for `each` and `as_value`, for what a merge of maps that turn differently brings in, for
+building grids and for what calls cost. Whether your own functions obey the laws is
+[for you to test](#checking-the-laws).
+
+The rest of this section gives both lists in full.
 
 ### The map
 
