@@ -71,7 +71,6 @@ proof fn put_tries_each_symmetry<V: Equal + Copy + Owned>(map: MapOf<V>, key: In
     }
   } by {
     around = map.group.compose(symmetry, ways[0])
-    prove map.group.transforms.has(ways[0]) and map.group.transforms.has(around)
 
     // This is the way that gives this symmetry.
     prove ways.has(around) and map.group.compose(around, back) == symmetry
